@@ -1,0 +1,19 @@
+# Notes
+
+## Open questions about the spec
+- **Is more than the demand acceptable?** Fixed-speed pumps can't hit a flow exactly, and no pump
+  can go under its minimum. We take a demand as "at least this much, continuously", and compare
+  kilowatts. Throttling, bypassing and cycling on and off aren't considered.
+- **Must a standby pump be able to replace a running one?** We only count them: any pumps in
+  service will do, however small. So the table's top flow isn't the station's firm capacity.
+- **Does the minimum flow fall with speed?** We hold it at the stated figure at every speed.
+- **How close is a tie?** We say within 0.01% of the least power.
+
+## Rules that must always hold
+1. No pump is told to run below its minimum flow or outside its speed range.
+2. The standby pumps I asked for are always left off, and a broken pump doesn't count as one.
+3. A pump that I marked out of service never appears.
+4. The pumps and speeds that I'm given really deliver the demand, at one shared outlet pressure.
+5. No other choice would use less electricity, and a tie goes to fewer pumps.
+6. I'm told of every demand that can't be met, and of none that can.
+7. The staging table has no gaps, and agrees with the answer for each demand.
