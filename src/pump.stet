@@ -1,0 +1,76 @@
+// One pump, and how it behaves at other speeds. Flows are in m³/h, heads in metres, power in kW,
+// and speeds and efficiencies in percent.
+//
+// By the affinity laws, a point of the datasheet moves with the speed: its flow in proportion, its
+// head with the square, and its efficiency not at all. So against a given head, each way to run the
+// pump comes from one point of the datasheet. We call that point's flow the *rated flow*. Speed and
+// real flow both rise with it, and follow from it with no equation to solve.
+import ./curve { Curve }
+import ./search
+
+// How far past a limit, as a fraction, still counts as on it. Without this, rounding would decide
+// whether a pump can run exactly at a limit, which a fixed-speed pump always does.
+pub const rounding = 1e-9
+
+// The kilowatts that lift 1 m³/h of water by 1 m, at 1,000 kg/m³ and standard gravity.
+const water_power = 9.80665 / 3600.0
+
+pub data Pump {
+  name: Text,
+  head: Curve,  // This falls all the way, and is above zero.
+  efficiency: Curve,
+  min_flow: F64,
+  min_speed: F64,
+  max_speed: F64,
+  is_out_of_service: Bool,
+}
+
+// How a running pump is doing.
+pub data Duty { speed: F64, flow: F64, efficiency: F64, power: F64 }
+
+pub data Range { low: F64, high: F64 }
+
+// The rated flows that both curves cover. A pump is never run beyond its data.
+pub fn Pump.charted_flows(self) -> Range {
+  Range {
+    low: max(@head.first_flow(), @efficiency.first_flow()),
+    high: min(@head.last_flow(), @efficiency.last_flow()),
+  }
+}
+
+// The speed that makes `head` from this point of the datasheet, whether or not it's allowed.
+fn Pump.speed_for(self, head: F64, rated_flow: F64) -> F64 {
+  100.0 * (head / @head.at(rated_flow)).sqrt()
+}
+
+fn Pump.is_too_fast(self, head: F64, rated_flow: F64) -> Bool {
+  @speed_for(head, rated_flow) > @max_speed * (1.0 + rounding)
+}
+
+fn Pump.is_too_slow(self, head: F64, rated_flow: F64) -> Bool {
+  speed = @speed_for(head, rated_flow)
+  speed < @min_speed * (1.0 - rounding) or rated_flow * speed / 100.0 < @min_flow * (1.0 - rounding)
+}
+
+// The rated flows at which the pump may run against `head`, or none if it can't run at all.
+pub fn Pump.rated_flows(self, head: F64) -> Range? {
+  charted = @charted_flows()
+  if @is_too_fast(head, charted.low) { return none }
+  high = search.farthest(charted.low, charted.high, flow => not @is_too_fast(head, flow))
+  if @is_too_slow(head, high) { return none }
+  low = search.farthest(high, charted.low, flow => not @is_too_slow(head, flow))
+  Range { low, high }
+}
+
+// The rated flow has to be within `rated_flows(head)`, so the limits here only take up `rounding`.
+pub fn Pump.duty(self, head: F64, rated_flow: F64) -> Duty {
+  exact_speed = @speed_for(head, rated_flow)
+  flow = max(rated_flow * exact_speed / 100.0, @min_flow)
+  efficiency = @efficiency.at(rated_flow)
+  Duty {
+    speed: exact_speed.clamp(@min_speed, @max_speed),
+    flow,
+    efficiency,
+    power: water_power * flow * head / (efficiency / 100.0),
+  }
+}
