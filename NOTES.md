@@ -17,3 +17,8 @@
 5. No other choice would use less electricity, and a tie goes to fewer pumps.
 6. I'm told of every demand that can't be met, and of none that can.
 7. The staging table has no gaps, and agrees with the answer for each demand.
+
+## Other rules
+- Pump names must differ by more than case or surrounding spaces.
+- A pump that's out of service still needs valid data.
+- Every number in the file is 0, or from 0.000001 to 1,000,000,000. The lift can't be negative.
