@@ -43,6 +43,10 @@ fn Pump.speed_for(self, head: F64, rated_flow: F64) -> F64 {
   100.0 * (head / @head.at(rated_flow)).sqrt()
 }
 
+fn Pump.flow_for(self, head: F64, rated_flow: F64) -> F64 {
+  rated_flow * @speed_for(head, rated_flow) / 100.0
+}
+
 fn Pump.is_too_fast(self, head: F64, rated_flow: F64) -> Bool {
   @speed_for(head, rated_flow) > @max_speed * (1.0 + rounding)
 }
@@ -62,13 +66,21 @@ pub fn Pump.rated_flows(self, head: F64) -> Range? {
   Range { low, high }
 }
 
-// The rated flow has to be within `rated_flows(head)`, so the limits here only take up `rounding`.
+// The rated flow within `range` that really delivers `flow` against `head`.
+pub fn Pump.rated_flow_for(self, head: F64, range: Range, flow: F64) -> F64 {
+  search.farthest(range.low, range.high, rated_flow => @flow_for(head, rated_flow) <= flow)
+}
+
+// The rated flow has to be within `rated_flows(head)`, so the limit here only takes up `rounding`.
 pub fn Pump.duty(self, head: F64, rated_flow: F64) -> Duty {
-  exact_speed = @speed_for(head, rated_flow)
-  flow = max(rated_flow * exact_speed / 100.0, @min_flow)
+  @duty_with_flow(head, rated_flow, max(@flow_for(head, rated_flow), @min_flow))
+}
+
+// The same, for a caller that already has the real flow, and needs it kept to the last digit.
+pub fn Pump.duty_with_flow(self, head: F64, rated_flow: F64, flow: F64) -> Duty {
   efficiency = @efficiency.at(rated_flow)
   Duty {
-    speed: exact_speed.clamp(@min_speed, @max_speed),
+    speed: (100.0 * flow / rated_flow).clamp(@min_speed, @max_speed),
     flow,
     efficiency,
     power: water_power * flow * head / (efficiency / 100.0),

@@ -1,6 +1,7 @@
-// Pumps for the tests, simple enough to work out by hand.
+// Pumps and stations for the tests.
 import ./curve { Curve }
 import ./pump { Pump }
+import ./station { Station }
 
 pub fn is_near(actual: F64, expected: F64, within: F64 = 1e-6) -> Bool {
   (actual - expected).abs() <= within * expected.abs()
@@ -20,3 +21,24 @@ pub fn fixed_pump(name: Str) -> Pump {
 }
 
 pub fn adjustable_pump(name: Str) -> Pump { Pump { ..fixed_pump(name), min_speed: 50.0 } }
+
+// An adjustable pump with curves like a real one's, which is at its best at `size` m³/h and 40 m.
+pub fn curved_pump(name: Str, size: F64, best_efficiency: F64 = 80.0) -> Pump {
+  parts = [0.0, 0.25, 0.5, 0.75, 1.0, 1.25, 1.5]
+  Pump {
+    ..adjustable_pump(name),
+    head: Curve.through(parts.map(x => (size * x, 52.0 - 12.0 * x * x))),
+    efficiency: Curve.through(parts.map(x => (size * x, best_efficiency * x * (2.0 - x)))),
+    min_flow: size / 4.0,
+  }
+}
+
+// The outlet head is 30 m with no flow, and 40 m at 100 m³/h, where one `fixed_pump` settles.
+pub fn steep_station(pumps: [Pump], standby: Size = 0) -> Station {
+  Station { pumps, standby, lift: 30.0, friction: [(100.0, 10.0)] }
+}
+
+// The outlet head is 40 m at every flow, so each `fixed_pump` delivers 100 m³/h.
+pub fn level_station(pumps: [Pump], standby: Size = 0) -> Station {
+  Station { pumps, standby, lift: 40.0, friction: [(100.0, 0.0)] }
+}

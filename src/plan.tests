@@ -1,0 +1,35 @@
+import ./samples { adjustable_pump, curved_pump, fixed_pump, is_near, level_station, steep_station }
+
+fn solved(station: Station, running: [Int], flow: F64) -> Plan {
+  for_flow(station, running, flow) else panic("there should be a plan")
+}
+
+test "one adjustable pump slows down to the demand" {
+  plan = solved(steep_station([adjustable_pump("A")]), [0], 50.0)
+  expect plan.head == 32.5
+  expect is_near(plan.duties[0].speed, 82.401612)  // The root of 60 s² - 10 s = 32.5.
+  expect is_near(plan.power, 5.533266)
+}
+
+test "an adjustable pump makes up what a fixed one leaves" {
+  plan = solved(level_station([fixed_pump("A"), adjustable_pump("B")]), [0, 1], 150.0)
+  expect is_near(plan.duties[0].flow, 100.0) and plan.duties[0].speed == 100.0
+  expect is_near(plan.duties[1].flow, 50.0) and is_near(plan.duties[1].speed, 90.407148)
+}
+
+test "pumps of one design share in proportion to their size" {
+  plan = solved(level_station([curved_pump("A", 100.0), curved_pump("B", 200.0)]), [0, 1], 240.0)
+  expect is_near(plan.duties[0].flow, 80.0, 0.002) and is_near(plan.duties[1].flow, 160.0, 0.002)
+}
+
+test "a wasteful pump is held at its minimum flow" {
+  station = level_station([curved_pump("A", 100.0), curved_pump("B", 100.0, 30.0)])
+  expect solved(station, [0, 1], 120.0).duties[1].flow == 25.0
+}
+
+test "a flow that's too large or too small has no plan" {
+  station = level_station([fixed_pump("A"), adjustable_pump("B")])
+  expect for_flow(station, [0, 1], each(120.0, 200.0)) is not none
+  expect for_flow(station, [0, 1], each(119.99, 200.01)) is none
+  expect for_flow(station, [0], each(99.99, 100.01)) is none
+}
