@@ -38,6 +38,18 @@ pub fn Pump.charted_flows(self) -> Range {
   }
 }
 
+// The heads that the pump can run against: from its slowest at the end of its curves, to its
+// fastest at its least flow.
+pub fn Pump.heads(self) -> Range {
+  charted = @charted_flows()
+  slowest = max(@min_speed / 100.0, @min_flow / charted.high)
+  fastest = @max_speed / 100.0
+  Range {
+    low: slowest * slowest * @head.at(charted.high),
+    high: fastest * fastest * @head.at(max(charted.low, @min_flow / fastest)),
+  }
+}
+
 // The speed that makes `head` from this point of the datasheet, whether or not it's allowed.
 fn Pump.speed_for(self, head: F64, rated_flow: F64) -> F64 {
   100.0 * (head / @head.at(rated_flow)).sqrt()

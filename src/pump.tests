@@ -28,6 +28,7 @@ test "the minimum flow or the minimum speed limits a pump, whichever comes first
 
 test "a pump runs exactly at its minimum flow or its curve's end, but not past them" {
   pump = fixed_pump("A")
+  expect is_near(pump.heads().low, 10.0) and is_near(pump.heads().high, 56.0)
   expect pump.rated_flows(each(56.0, 10.0)) is not none
   expect pump.rated_flows(each(0.0, 9.999, 56.001, 61.0)) is none
 }

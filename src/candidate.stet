@@ -1,0 +1,106 @@
+// A combination of pumps, and its cheapest way to deliver *at least* a demand.
+//
+// That's usually to deliver the demand exactly. But the pumps may be unable to go so low, and a
+// pump that's far from its best efficiency may even use less power at a higher flow. So the flows
+// that are worth running up to are found once, and kept for every demand.
+import ./plan { Plan }
+import ./pump { Range, rounding }
+import ./search
+import ./station { Station }
+
+// How many steps a range of flows is scanned in, for its limits and then for dips in power.
+const scan_steps = 32
+
+pub type Candidate {
+  running: List<Int>,
+  stops: List<Plan>,  // The plans at the combination's limits, and wherever its power dips.
+}
+
+pub fn Candidate.new(station: Station, running: [Int]) -> Candidate {
+  limits = limit_flows(station, running)
+  var flows = copy limits
+  for i in 1..limits.size {
+    flows.append(dips(station, running, limits[i - 1], limits[i]))
+  }
+
+  Candidate { running, stops: flows.filter_map(flow => plan.for_flow(station, running, flow)) }
+}
+
+// The most that these pumps deliver together, or 0 if they can't run together at all.
+pub fn Candidate.capacity(self) -> F64 { @stops.map(stop => stop.flow).max() else 0.0 }
+
+pub fn Candidate.cheapest(self, station: Station, demand: F64) -> Plan? {
+  var best = plan.for_flow(station, @running, demand)
+  for stop in @stops {
+    if stop.flow >= demand and stop.power < power_of(best) { best = stop }
+  }
+
+  best
+}
+
+fn power_of(found: Plan?) -> F64 { found?.power else F64.infinity() }
+
+// The flows, in order, at which the combination may start or stop being able to run. With only
+// fixed speeds, two of them close in on the one point where the pumps and the main agree.
+fn limit_flows(station: Station, running: [Int]) -> List<F64> {
+  span = flows_with_a_shared_head(station, running) else return []
+  probes = search.evenly_spaced(span.low, span.high, scan_steps)
+  slow_enough =
+    search.changes(probes, flow => reach(station, running, flow) is some(it) and it.low <= flow)
+  fast_enough =
+    search.changes(probes, flow => reach(station, running, flow) is some(it) and it.high >= flow)
+  (slow_enough + fast_enough + [span.low, span.high]).sorted_by(flow => flow)
+}
+
+// The flows at which the main needs a head that every one of the pumps can run against.
+fn flows_with_a_shared_head(station: Station, running: [Int]) -> Range? {
+  var least = 0.0, most = 0.0, low_head = 0.0, high_head = F64.infinity()
+  for at in running {
+    pump = station.pumps[at]
+    least += pump.min_flow
+    most += pump.charted_flows().high * pump.max_speed / 100.0
+    low_head = max(low_head, pump.heads().low * (1.0 - rounding))
+    high_head = min(high_head, pump.heads().high * (1.0 + rounding))
+  }
+
+  if station.outlet_head(most) < low_head or station.outlet_head(least) > high_head { return none }
+  low = search.farthest(most, least, flow => station.outlet_head(flow) >= low_head)
+  high = search.farthest(least, most, flow => station.outlet_head(flow) <= high_head)
+  if low <= high { Range { low, high } } else { none }
+}
+
+// The least and the most that the pumps deliver against the head that `flow` needs.
+fn reach(station: Station, running: [Int], flow: F64) -> Range? {
+  head = station.outlet_head(flow)
+  var total = Range { low: 0.0, high: 0.0 }
+  for at in running {
+    pump = station.pumps[at]
+    range = try pump.rated_flows(head)
+    total.low += pump.duty(head, range.low).flow
+    total.high += pump.duty(head, range.high).flow
+  }
+
+  total
+}
+
+// The flows from `low` to `high` that take less power than those on either side.
+fn dips(station: Station, running: [Int], low: F64, high: F64) -> List<F64> {
+  flows = search.evenly_spaced(low, high, scan_steps)
+  powers = flows.map(flow => power_of(plan.for_flow(station, running, flow)))
+  var found = List<F64>()
+  for i, power in powers {
+    before = max(i - 1, 0)
+    after = min(i + 1, scan_steps)
+    if power < F64.infinity() and power <= powers[before] and power <= powers[after] {
+      found.push(
+        search.lowest(
+          flows[before],
+          flows[after],
+          flow => power_of(plan.for_flow(station, running, flow)),
+        )
+      )
+    }
+  }
+
+  found
+}

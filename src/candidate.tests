@@ -1,0 +1,43 @@
+import ./curve { Curve }
+import ./pump { Pump }
+import ./samples { adjustable_pump, fixed_pump, is_near, level_station, steep_station }
+
+fn delivered(station: Station, running: [Int], demand: F64) -> F64 {
+  (Candidate(station, running).cheapest(station, demand) else panic("it should be met")).flow
+}
+
+test "fixed-speed pumps settle where their curves meet the main's" {
+  station = steep_station([fixed_pump("A"), fixed_pump("B")])
+  expect is_near(delivered(station, [0], each(1.0, 100.0)), 100.0)
+  expect is_near(delivered(station, [0, 1], 1.0), 130.277564)  // 60 - q / 10 = 30 + q² / 1000
+  expect Candidate(station, [0]).cheapest(station, 100.001) is none
+}
+
+test "an adjustable pump follows the demand down to its minimum flow" {
+  station = steep_station([adjustable_pump("A")])
+  expect delivered(station, [0], 70.0) == 70.0
+  expect delivered(station, [0], 5.0) == 20.0
+  expect is_near(Candidate(station, [0]).capacity(), 100.0)
+}
+
+test "a weak pump can't run beside one that holds it shut" {
+  weak = Pump { ..fixed_pump("B"), head: Curve.through([(0.0, 38.0), (100.0, 28.0)]) }
+  station = steep_station([fixed_pump("A"), weak])
+  expect Candidate(station, [1]).capacity() > 0.0
+  expect Candidate(station, [0, 1]).capacity() == 0.0
+}
+
+test "a pump can't run where the main would let it off the end of its curve" {
+  station = Station { ..level_station([fixed_pump("A")]), lift: 5.0 }
+  expect Candidate(station, [0]).cheapest(station, 50.0) is none
+}
+
+test "a pump delivers more than the demand when that takes less power" {
+  efficiency = Curve.through([(0.0, 0.0), (40.0, 10.0), (70.0, 80.0), (250.0, 80.0)])
+  station = level_station([Pump { ..adjustable_pump("A"), efficiency }])
+  found = Candidate(station, [0]).cheapest(station, 30.0) else panic("it should be met")
+  expect found.flow > 55.0
+  for flow in 30..=100 {
+    expect found.power <= power_of(plan.for_flow(station, [0], F64(flow)))
+  }
+}
