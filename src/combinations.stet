@@ -14,22 +14,21 @@ pub spec fn is_allowed(station: Station, running: [Int]) -> Bool {
     and station.pumps.count(pump => not pump.is_out_of_service) - running.size >= station.standby
 }
 
-// Every combination of one pump or more that the operator allows. Of two with as many pumps, the
-// one whose last pump is earlier in the file comes first.
+// Every combination that the operator allows, starting with no pumps at all. Of two with as many
+// pumps, the one whose last pump is earlier in the file comes first.
 pub fn all(station: Station) -> List<List<Int>> {
-  claim every running in result { running.size > 0 and is_allowed(station, running) }
+  claim every running in result { is_allowed(station, running) }
 
   most = most_running(station)
   var found = List<List<Int>>()
-  if most < 1 { return found }
+  if most >= 0 { found.push([]) }
   for at, pump in station.pumps {
     invariant every running in found {
-      running.size > 0 and is_allowed(station, running) and every member in running { member < at }
+      is_allowed(station, running) and every member in running { member < at }
     }
 
     if pump.is_out_of_service { continue }
     extended = found.filter(running => running.size < most).map(running => running + [at])
-    found.push([at])
     found.append(extended)
   }
 

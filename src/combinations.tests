@@ -8,8 +8,8 @@ fn station_with(broken: [Bool], standby: Size) -> Station {
 
 test "a pump that's out of service neither runs nor counts as a standby" {
   expect all(station_with([false, true, false, false], 1))
-    == [[0], [2], [0, 2], [3], [0, 3], [2, 3]]
-  expect all(station_with([false, true], 1)).is_empty()
+    == [[], [0], [2], [0, 2], [3], [0, 3], [2, 3]]
+  expect all(station_with([false, true], 1)) == [[]]
 }
 
 type Flags = List<Bool> where it.size <= 6
@@ -17,7 +17,7 @@ type Flags = List<Bool> where it.size <= 6
 test "every allowed combination is listed once" (broken: Flags) {
   standby = each(0..4)
   var expected = List<List<Int>>()
-  for bits in 1..(1 << broken.size) {
+  for bits in 0..(1 << broken.size) {
     var running = List<Int>(), spare = 0
     for at, is_broken in broken {
       if ((bits >> at) & 1) == 1 { running.push(at) } else if not is_broken { spare += 1 }

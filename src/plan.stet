@@ -7,12 +7,14 @@ import ./station { Station }
 // How many steps an adjustable pump's range is cut into, in each of the two passes.
 const steps = 32
 
+pub type Power = F64 where 0.0 <= it <= F64.max_value()
+
 pub data Plan {
   flow: F64,
   head: F64,
   running: List<Int>,  // Positions in the station's pumps.
   duties: List<Duty>,  // One for each of those.
-  power: F64,
+  power: Power,
 }
 
 // The speeds that deliver `flow` with the least power, or none if no speeds deliver it.
