@@ -42,3 +42,56 @@ pub fn steep_station(pumps: [Pump], standby: Size = 0) -> Station {
 pub fn level_station(pumps: [Pump], standby: Size = 0) -> Station {
   Station { pumps, standby, lift: 40.0, friction: [(100.0, 0.0)] }
 }
+
+type Digit = Int where 0 <= it <= 9
+
+// A pump for a generated test. Its efficiency curve may have several peaks.
+pub data DrawnPump {
+  size: Digit,
+  head_drops: [Digit; 4],
+  efficiencies: [Digit; 4],
+  min_flow: Digit,
+  slowing: Digit,
+  is_fixed: Bool,
+  health: Digit,
+}
+
+type DrawnPumps = List<DrawnPump> where it.size <= 3
+
+pub data DrawnStation {
+  first: DrawnPump,
+  others: DrawnPumps,
+  has_standby: Bool,
+  lift: Digit,
+  friction: Digit,
+}
+
+fn DrawnPump.pump(self, name: Str) -> Pump {
+  width = 20.0 + 7.0 * F64(@size)
+  var head: List<(F64, F64)> = [(0.0, 60.0)], efficiency: List<(F64, F64)> = [(0.0, 0.0)]
+  for i in 0..4 {
+    head.push((width * F64(i + 1), head[i].1 - 4.0 - F64(@head_drops[i])))
+    efficiency.push((width * F64(i + 1), 85.0 - 7.0 * F64(@efficiencies[i])))
+  }
+
+  Pump {
+    name,
+    head: Curve.through(head),
+    efficiency: Curve.through(efficiency),
+    min_flow: width * F64(@min_flow + 1) / 5.0,
+    min_speed: if @is_fixed { 100.0 } else { 50.0 + 5.0 * F64(@slowing) },
+    max_speed: 100.0,
+    is_out_of_service: @health == 7,
+  }
+}
+
+pub fn DrawnStation.station(self) -> Station {
+  var pumps: List<Pump> = [@first.pump("P0")]
+  for other in @others { pumps.push(other.pump("P{pumps.size}")) }
+  Station {
+    pumps,
+    standby: if @has_standby and pumps.any(pump => not pump.is_out_of_service) { 1 } else { 0 },
+    lift: 45.0 - 5.0 * F64(@lift),
+    friction: [(200.0, 2.0 * F64(@friction))],
+  }
+}
