@@ -3,7 +3,7 @@
 // That's usually to deliver the demand exactly. But the pumps may be unable to go so low, and a
 // pump that's far from its best efficiency may even use less power at a higher flow. So the flows
 // that are worth running up to are found once, and kept for every demand.
-import ./plan { Plan }
+import ./plan { Plan, power_of }
 import ./pump { Range, rounding }
 import ./search
 import ./station { Station }
@@ -37,8 +37,6 @@ pub fn Candidate.cheapest(self, station: Station, demand: F64) -> Plan? {
 
   best
 }
-
-fn power_of(found: Plan?) -> F64 { found?.power else F64.infinity() }
 
 // The flows, in order, at which the combination may start or stop being able to run. With only
 // fixed speeds, two of them close in on the one point where the pumps and the main agree.

@@ -17,6 +17,9 @@ pub data Plan {
   power: Power,
 }
 
+// For comparing, having no plan is worse than any plan.
+pub fn power_of(found: Plan?) -> F64 { found?.power else F64.infinity() }
+
 // The speeds that deliver `flow` with the least power, or none if no speeds deliver it.
 //
 // The flow fixes the outlet head, and the head fixes what each pump can do. What's left is to share

@@ -4,7 +4,7 @@ import ./pump { Pump }
 
 pub data Station {
   pumps: List<Pump>,
-  standby: Size,  // How many of the pumps in service have to stay off.
+  standby: Size,  // How many of the pumps in service have to stay off. There are that many.
   lift: F64,
   friction: List<Point>,  // Head lost in the main. The flows rise, and the last is above zero.
 }

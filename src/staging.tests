@@ -1,0 +1,39 @@
+import ./samples { DrawnStation, adjustable_pump, fixed_pump, level_station }
+import ./station { Station }
+
+test "a scale has the digits asked for, at any size" {
+  expect Scale(512.36, 4).flow(1433) == 143.3 and Scale(512.36, 4).places() == 1
+  expect Scale(2.5, 4).flow(7) == 0.007 and Scale(2.5, 4).places() == 3
+  expect Scale(54321.0, 4).flow(7) == 70.0 and Scale(54321.0, 4).places() == 0
+}
+
+fn outline(station: Station) -> List<(Int, Int, List<Int>)> {
+  planner = Planner(station)
+  stages(planner, Scale(planner.capacity(), 3))
+    .map(it => (it.first_tick, it.last_tick, it.last.running))
+}
+
+test "the fixed pump takes over only where it ties, and then both run" {
+  expect outline(level_station([fixed_pump("A"), adjustable_pump("B")]))
+    == [(1, 99, [1]), (100, 100, [0]), (101, 200, [0, 1])]
+}
+
+test "a station that can deliver nothing has no stages" {
+  expect outline(level_station([fixed_pump("A")], 1)).is_empty()
+  expect outline(Station { ..level_station([fixed_pump("A")]), lift: 70.0 }).is_empty()
+}
+
+test "each tick's stage is what trying every combination gives" (drawn: DrawnStation) {
+  set_time_limit(120s)
+  planner = Planner(drawn.station())
+  scale = Scale(planner.capacity(), 2)
+  var tick = 1
+  for stage in stages(planner, scale) {
+    while tick <= stage.last_tick {
+      expect planner.best(scale.flow(tick))?.running == stage.first.running
+      tick += 1
+    }
+  }
+
+  expect planner.best(scale.flow(tick)) is none
+}
