@@ -13,6 +13,7 @@ Options is cli.Cli { file as "STATION" }
 
 table Exit    | code: u8 {
   all_met     | 0
+  some_unmet  | 1
   bad_input   | 2
   output_lost | 3
 }
@@ -31,10 +32,10 @@ fn main() -> u8 {
     return complain(:bad_input, "{options.file.text()}: {e.message}")
   }
 
-  report = Report(request.station)
+  report = Report(request.station, request.demands)
   io.with_stdout(add => add(report.text())) catch e {
     return complain(:output_lost, "the output is incomplete: {e}")
   }
 
-  Exit.all_met.code
+  if report.has_unmet_demand() { Exit.some_unmet.code } else { Exit.all_met.code }
 }

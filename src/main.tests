@@ -37,6 +37,61 @@ test "prints the staging table" with scenarios {
   })
 }
 
+fn with_demands(demands: Str) -> Text { station.replace(`"demands": []`, `"demands": ` + demands) }
+
+const answers = """
+
+  Demands
+
+  Demand  Delivered   Head  Power  Pump     Speed   Flow  Efficiency  Power
+    m³/h       m³/h      m     kW               %   m³/h           %     kW
+     150      150.0  40.00  20.43  A       100.00  100.0        80.0  13.62
+                                   B        90.41   50.0        80.0   6.81
+       0        0.0  40.00   0.00  (none)
+     2.5       20.0  40.00   2.72  B        85.06   20.0        80.0   2.72
+
+  """
+
+test "answers each demand, in the file's order" with scenarios {
+  with_tool(() => {
+    expect run_command("-", input: with_demands("[150, 0, 2.5]"))
+      == CommandResult { stdout: staging_table + answers }
+  })
+}
+
+const unmet = """
+
+  Demands that can't be met
+
+  200.01 m³/h: the allowed combinations reach only 200.0 m³/h
+
+  """
+
+test "a demand that can't be met is listed after the others, and exits with 1" with scenarios {
+  with_tool(() => {
+    expect run_command("-", input: with_demands("[150, 200.01, 0, 2.5]"))
+      == CommandResult { exit_code: 1, stdout: staging_table + answers + unmet }
+  })
+}
+
+const all_on_standby = """
+  Staging table, with 2 pumps on standby
+
+  No allowed combination of pumps can run on this main.
+
+  Demands that can't be met
+
+  50 m³/h: no allowed combination can run
+
+  """
+
+test "with every pump on standby, nothing runs" with scenarios {
+  with_tool(() => {
+    expect run_command("-", input: with_demands("[50]").replace(`"standby": 0`, `"standby": 2`))
+      == CommandResult { exit_code: 1, stdout: all_on_standby }
+  })
+}
+
 test "a missing or wrong file exits with 2, and prints no table" with scenarios {
   with_tool(() => {
     expect run_command("x")

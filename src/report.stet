@@ -1,5 +1,5 @@
 // Lays out the answers for the operator.
-import unicode { Align }
+import unicode
 import ./plan { Plan }
 import ./planner { Planner }
 import ./pump { Pump }
@@ -9,16 +9,29 @@ import ./station { Station }
 // The station's largest flow and power are shown with this many digits.
 const digits = 4
 
-pub type Report { station: Station, scale: Scale, stages: List<Stage> }
+data Answer { demand: F64, plan: Plan? }
 
-pub fn Report.new(station: Station) -> Report {
+pub type Report { station: Station, scale: Scale, stages: List<Stage>, answers: List<Answer> }
+
+pub fn Report.new(station: Station, demands: [F64]) -> Report {
   planner = Planner(station)
   scale = Scale(planner.capacity(), digits)
-  Report { station, scale, stages: staging.stages(planner, scale) }
+  Report {
+    station,
+    scale,
+    stages: staging.stages(planner, scale),
+    answers: demands.map(demand => Answer { demand, plan: planner.best(demand) }),
+  }
 }
 
+pub fn Report.has_unmet_demand(self) -> Bool { @answers.any(answer => answer.plan is none) }
+
 pub fn Report.text(self) -> Text {
-  "Staging table, with {@station.standby.with_noun("pump", "pumps")} on standby\n\n{@staging_table()}"
+  var text = "Staging table, with {@station.standby.with_noun("pump", "pumps")} on standby\n\n"
+  text += @staging_table()
+  if @answers.any(answer => answer.plan is not none) { text += "\nDemands\n\n{@demand_table()}" }
+  if @has_unmet_demand() { text += "\nDemands that can't be met\n\n{@unmet_lines()}" }
+  text
 }
 
 fn Report.staging_table(self) -> Text {
@@ -54,11 +67,75 @@ fn Report.speed_spans(self, first: Plan, last: Plan) -> Text {
   parts.join(", ")
 }
 
+fn Report.demand_table(self) -> Text {
+  var rows: List<List<Text>> = [
+    ["Demand", "Delivered", "Head", "Power", "Pump", "Speed", "Flow", "Efficiency", "Power"],
+    ["m³/h", "m³/h", "m", "kW", "", "%", "m³/h", "%", "kW"],
+  ]
+
+  for answer in @answers {
+    if answer.plan is some(plan) { rows.append(@plan_rows(answer.demand, plan)) }
+  }
+
+  unicode.format_table(rows, [
+    :right,
+    :right,
+    :right,
+    :right,
+    :left,
+    :right,
+    :right,
+    :right,
+    :right,
+  ])
+}
+
+// A row for each running pump. The first also has the figures for the whole station.
+fn Report.plan_rows(self, demand: F64, plan: Plan) -> List<List<Text>> {
+  totals: List<Text> = [
+    "{demand}",
+    @flow_text(plan.flow),
+    plan.head.to_fixed(2),
+    @power_text(plan.power),
+  ]
+  if plan.running.is_empty() { return [totals + ["(none)"]] }
+
+  List.filled_by(plan.running.size, i => {
+    pump = @station.pumps[plan.running[i]]
+    duty = plan.duties[i]
+    start: List<Text> = if i == 0 { totals } else { List.filled(totals.size, "") }
+    start + [
+      pump.name,
+      speed_text(pump, duty.speed),
+      @flow_text(duty.flow),
+      duty.efficiency.to_fixed(1),
+      @power_text(duty.power),
+    ]
+  })
+}
+
+fn Report.unmet_lines(self) -> Text {
+  reason = if @stages.last() is some(top) {
+    "the allowed combinations reach only {@tick_text(top.last_tick)} m³/h"
+  } else {
+    "no allowed combination can run"
+  }
+
+  var text = ""
+  for answer in @answers {
+    if answer.plan is none { text += "{answer.demand} m³/h: {reason}\n" }
+  }
+
+  text
+}
+
 fn span(from: Str, to: Str) -> Text {
   if from == to { from } else { "{from} to {to}" }
 }
 
 fn Report.tick_text(self, tick: Int) -> Text { @scale.flow(tick).to_fixed(@scale.places()) }
+
+fn Report.flow_text(self, flow: F64) -> Text { flow.to_fixed(max(@scale.places(), 1)) }
 
 fn Report.power_text(self, power: F64) -> Text {
   peak = @stages.last()?.last.power else 0.0
