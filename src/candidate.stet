@@ -42,7 +42,10 @@ pub fn Candidate.cheapest(self, station: Station, demand: F64) -> Plan? {
 // fixed speeds, two of them close in on the one point where the pumps and the main agree.
 fn limit_flows(station: Station, running: [Int]) -> List<F64> {
   span = flows_with_a_shared_head(station, running) else return []
-  probes = search.evenly_spaced(span.low, span.high, scan_steps)
+
+  // Where friction changes its pace, the main may outrun the pumps or fall back within their reach.
+  bends = station.friction.map(((flow, _)) => flow).filter(flow => span.low < flow < span.high)
+  probes = (search.evenly_spaced(span.low, span.high, scan_steps) + bends).sorted_by(flow => flow)
   slow_enough =
     search.changes(probes, flow => reach(station, running, flow) is some(it) and it.low <= flow)
   fast_enough =

@@ -41,3 +41,22 @@ test "a pump delivers more than the demand when that takes less power" {
     expect found.power <= power_of(plan.for_flow(station, [0], F64(flow)))
   }
 }
+
+// A fuzzer found this. The pump can run only within the first step of the scan, and not at its
+// start.
+test "a window that the friction curve opens is found, however wide the pump's curve" {
+  pump = Pump {
+    ..adjustable_pump("A"),
+    head: Curve.through([(26.8, 1e9), (42.2, 0.048), (42.7, 0.029), (8e8, 0.011)]),
+    efficiency: Curve.through([(26.8, 5.0), (8e8, 80.0)]),
+    min_flow: 1e-6,
+    min_speed: 0.0,
+    max_speed: 73.0,
+  }
+
+  friction = [(17.0, 0.0), (92.0, 0.0089), (187.0, 0.0116)]
+  station = Station { pumps: [pump], standby: 0, lift: 0.0, friction }
+  expect plan.for_flow(station, [0], 164.0) is not none
+  expect Candidate(station, [0]).capacity() >= 164.0
+  expect Candidate(station, [0]).cheapest(station, 1.0) is not none
+}
