@@ -4,8 +4,8 @@ import ./search
 import ./sharing { Sample }
 import ./station { Station }
 
-// How many steps an adjustable pump's range is cut into, in each of the two passes.
-const steps = 32
+// How many steps an adjustable pump's range is cut into, in each pass.
+const passes = [32, 20, 20]
 
 pub type Power = F64 where 0.0 <= it <= F64.max_value()
 
@@ -30,29 +30,30 @@ pub fn for_flow(station: Station, running: [Int], flow: F64) -> Plan? {
   for at in running { ranges.push(try station.pumps[at].rated_flows(head)) }
 
   var duties = List<Duty>()
-  for _ in 0..2 {
-    curves = List.filled_by(running.size, i => samples(station.pumps[running[i]], head, ranges[i]))
+  for steps in passes {
+    curves =
+      List.filled_by(running.size, i => samples(station.pumps[running[i]], head, ranges[i], steps))
     shares = try sharing.cheapest(curves, flow)
     duties.clear()
     for i, share in shares {
       pump = station.pumps[running[i]]
       rated_flow = pump.rated_flow_for(head, ranges[i], share)
       duties.push(pump.duty_with_flow(head, rated_flow, share))
-      ranges[i] = a_step_around(rated_flow, ranges[i])
+      ranges[i] = a_step_around(rated_flow, ranges[i], steps)
     }
   }
 
   Plan { flow, head, running, duties, power: duties.sum(duty => duty.power) }
 }
 
-fn a_step_around(rated_flow: F64, range: Range) -> Range {
+fn a_step_around(rated_flow: F64, range: Range, steps: Size) -> Range {
   step = (range.high - range.low) / F64(steps)
   Range { low: max(rated_flow - step, range.low), high: min(rated_flow + step, range.high) }
 }
 
 // A pump's power across its range. The listed points are included, so that no peak of efficiency
 // falls between two steps.
-fn samples(pump: Pump, head: F64, range: Range) -> List<Sample> {
+fn samples(pump: Pump, head: F64, range: Range, steps: Size) -> List<Sample> {
   is_fixed = pump.min_speed == pump.max_speed
   var rated_flows = search.evenly_spaced(range.low, range.high, if is_fixed { 1 } else { steps })
   rated_flows.append(pump.efficiency.listed_flows().filter(flow => range.low < flow < range.high))

@@ -22,6 +22,12 @@ test "pumps of one design share in proportion to their size" {
   expect is_near(plan.duties[0].flow, 80.0, 0.002) and is_near(plan.duties[1].flow, 160.0, 0.002)
 }
 
+test "equal pumps get the same speed, within a hundredth of a percent" {
+  station = level_station([curved_pump("A", 100.0), curved_pump("B", 100.0)])
+  duties = solved(station, [0, 1], F64(each(120..140))).duties
+  expect (duties[0].speed - duties[1].speed).abs() < 0.01
+}
+
 test "a wasteful pump is held at its minimum flow" {
   station = level_station([curved_pump("A", 100.0), curved_pump("B", 100.0, 30.0)])
   expect solved(station, [0, 1], 120.0).duties[1].flow == 25.0
