@@ -1,0 +1,29 @@
+#!/bin/sh
+# Runs the built program, $PROGRAM, on the example and on a large station.
+set -eu
+examples=$(dirname "$0")/../examples
+
+# The example's last demand can't be met.
+code=0
+"$PROGRAM" "$examples/riverside.json" > out || code=$?
+[ "$code" = 1 ]
+diff "$examples/riverside.txt" out
+
+# Nine unequal adjustable pumps, with one on standby, and a thousand demands.
+awk 'BEGIN {
+  printf "{\"lift\": 28, \"friction\": [[900, 8]], \"standby\": 1, \"demands\": [1"
+  for (flow = 2; flow <= 1000; flow++) printf ", %d", flow
+  printf "], \"pumps\": ["
+  for (i = 1; i <= 9; i++) {
+    size = 40 + 20 * i
+    printf "%s{\"name\": \"P%d\", \"min_flow\": %d,", (i > 1 ? ", " : ""), i, size / 4
+    printf "\"speed\": {\"min\": 60, \"max\": 100},"
+    printf "\"head\": [[0, 52], [%d, 49], [%d, 40], [%d, 25]],", size / 2, size, size * 1.5
+    printf "\"efficiency\": [[0, 0], [%d, 60], [%d, %d], [%d, 60]]}", size / 2, size, 74 + i, size * 1.5
+  }
+  print "]}"
+}' | "$PROGRAM" - > out
+
+# Every demand has its row, and delivers enough. No stage names all nine pumps.
+[ "$(awk '$5 ~ /^P[0-9]$/ && NF == 9 && $2 >= $1' out | wc -l)" -eq 1000 ]
+[ "$(grep -c 'P1 .*P2 .*P3 .*P4 .*P5 .*P6 .*P7 .*P8 .*P9 ' out)" -eq 0 ]
