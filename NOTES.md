@@ -22,3 +22,10 @@
 - Pump names must differ by more than case or surrounding spaces.
 - A pump that's out of service still needs valid data.
 - Every number in the file is 0, or from 0.000001 to 1,000,000,000. The lift can't be negative.
+- A standby count above the number of pumps in service is refused as a bad file.
+- In a tie between combinations with as many pumps, the one whose last pump is earlier in the file
+  wins.
+- The staging table runs up to the station's capacity, whatever the demands. Its step is the fourth
+  digit of that capacity, and a demand between two steps may get either neighbor's combination.
+- Printed speeds are rounded up to a hundredth of a percent, but never out of the pump's range.
+- Demands are answered in the file's order. A demand of 0 runs no pumps.

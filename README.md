@@ -2,3 +2,93 @@
 
 A command that chooses which pumps to run, and how fast, to deliver each required flow with the
 least electricity.
+
+    stet build -o tmp/pumpstage
+    tmp/pumpstage examples/riverside.json
+
+```
+Staging table, with 1 pump on standby
+
+Stage   From  Up to           Power  Pumps and their speeds
+        m³/h   m³/h              kW  %
+    1    0.1   92.8   4.00 to 10.41  Jockey 76.22 to 92.50
+    2   92.9  199.5  10.41 to 20.97  North 74.85 to 87.69
+    3  199.6  203.0           20.97  South 100.00
+    4  203.1  234.2  21.42 to 25.95  North 88.23 to 93.21
+    5  234.3  290.0  25.96 to 33.14  Jockey 80.99 to 98.40, South 100.00
+    6  290.1  411.8  33.15 to 51.84  North 79.62 to 100.00, South 100.00
+    7  411.9  466.1  52.45 to 63.18  Jockey 90.70 to 100.00, North 92.93 to 100.00, South 100.00
+    8  466.2  491.6  63.69 to 69.05  North 94.22 to 99.99, South 100.00, East 100.00
+
+Demands
+
+Demand  Delivered   Head  Power  Pump     Speed   Flow  Efficiency  Power
+  m³/h       m³/h      m     kW               %   m³/h           %     kW
+    20       25.0  28.03   4.00  Jockey   76.22   25.0        47.8   4.00
+    80       80.0  28.34   8.70  Jockey   88.32   80.0        71.0   8.70
+   160      160.0  29.34  16.56  North    82.09  160.0        77.2  16.56
+   240      240.0  30.94  26.39  Jockey   82.21   41.3        62.7   5.56
+                                 South   100.00  198.7        80.4  20.83
+   330      330.0  33.37  37.92  North    84.92  146.0        75.8  17.50
+                                 South   100.00  184.0        81.9  20.42
+   420      420.0  36.55  53.92  Jockey   92.03   59.1        67.9   8.67
+                                 North    93.85  197.6        77.8  25.28
+                                 South   100.00  163.2        81.4  19.96
+
+Demands that can't be met
+
+520 m³/h: the allowed combinations reach only 491.6 m³/h
+```
+
+The station switches over after each "Up to" flow. Powers and speeds are given for a stage's two
+ends, and needn't change evenly between them, so list a flow as a demand to get its speeds.
+"Delivered" is above the demand when the pumps can't go that low, or when more takes less power.
+
+The exit code is 0 if every demand is met, 1 if some can't be, 2 for a bad file or command line,
+and 3 if the output couldn't be written. A file name of `-` reads standard input.
+
+## The station file
+It's JSON, and [examples/riverside.json](examples/riverside.json) is one to copy. Flows are in m³/h
+and pressures in metres of head (1 bar is 10.2 m). A curve is a list of `[flow, value]` points, in
+order of flow.
+
+| Field | Meaning |
+|-|-|
+| `lift` | The head that's needed with no flow. |
+| `friction` | Head lost in the main, without the lift. It follows the square of the flow between and beyond the points, so one is enough. |
+| `standby` | How many pumps in service must stay off. |
+| `demands` | The flows to answer for. |
+| `pumps` | The pumps, each with the fields below. |
+| `name` | What to call the pump. |
+| `head` | Its pressure curve at 100% speed. It has to fall, so leave out any points before a hump. |
+| `efficiency` | Its efficiency curve at 100% speed, in percent. Include motor and drive losses, if the power is to be electrical. |
+| `min_flow` | The least it may deliver, at any speed. |
+| `speed` | `{"min": 60, "max": 100}`, in percent. Leave it out for a fixed-speed pump. |
+| `out_of_service` | `true` to keep the pump out of every plan. Optional. |
+
+Pump curves are drawn smoothly through their points, scaled for speed by the affinity laws, and
+never extended past their ends. The liquid is water. Every wiggle in a curve is taken as real, so
+noisy readings make for many narrow stages.
+
+Every combination is tried, so the time doubles with each pump. Five adjustable pumps take under a
+second, and twelve take up to about a minute.
+
+## What's proved, checked and tested
+**Proved:**
+- No combination that's tried has a pump that's out of service, or leaves fewer pumps in service
+  off than the standby count.
+- Of the plans found for a flow, the chosen one is within 0.01% of the least power, and no other
+  within that 0.01% has fewer pumps. If any plan was found, one is chosen.
+- The stages follow one another with no gap or overlap, at the precision that's printed.
+
+**Checked on every chosen plan,** by code apart from the search. The program stops before it prints
+anything if this fails:
+- Each pump is at or above its minimum flow, and within its speed range.
+- To one part in a million, the flows add up to at least the demand, and each pump is on its curve
+  at the head that the main needs.
+
+**Only tested:** that every allowed combination is tried; that the search finds each one's cheapest
+speeds and calls a demand unmet only when it is; the power figures; that the stages reach the
+capacity and agree with the demands; and reading and printing. The search samples the curves, so it
+could miss a very narrow dip in power. It's compared with a separate model on generated stations,
+where no setting of the pumps may beat it by 0.05%.
