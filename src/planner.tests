@@ -1,4 +1,5 @@
 import random
+import ./model
 import ./pump { Pump }
 import ./samples { DrawnStation, curved_pump, fixed_pump, is_near, level_station }
 
@@ -28,51 +29,6 @@ test "standby and broken pumps stay off, even if a demand then goes unmet" {
   expect is_near(Planner(station).capacity(), 200.0)
 }
 
-// The model below works forward, as the station itself does: given the speeds, it finds where the
-// flow settles. It shares only the reading of a curve with the planner.
-
-// Past its last point, the head is taken to keep falling, so that running off the curve shows.
-fn model_head(pump: Pump, rated_flow: F64) -> F64 {
-  last = pump.head.last_flow()
-  pump.head.at(min(rated_flow, last)) - max(rated_flow - last, 0.0)
-}
-
-fn model_flow(pump: Pump, ratio: F64, head: F64) -> F64 {
-  var low = 0.0, high = pump.head.last_flow() * 1.001
-  for _ in 0..56 {
-    middle = (low + high) / 2.0
-    if model_head(pump, middle) * ratio * ratio > head { low = middle } else { high = middle }
-  }
-
-  low * ratio
-}
-
-// The flow and the power at these speeds, or none if a pump is past a limit by more than the
-// fraction `room`.
-fn model_run(station: Station, speeds: [(Int, F64)], room: F64) -> (F64, F64)? {
-  (known_flow, known_loss) = station.friction[0]
-  var low = 0.0, head = 100.0
-  for _ in 0..56 {
-    middle = (low + head) / 2.0
-    flow = speeds.sum(((at, speed)) => model_flow(station.pumps[at], speed / 100.0, middle))
-    needed = station.lift + known_loss * (flow / known_flow).powi(2)
-    if needed > middle { low = middle } else { head = middle }
-  }
-
-  var total = 0.0, watts = 0.0
-  for (at, speed) in speeds {
-    pump = station.pumps[at]
-    flow = model_flow(pump, speed / 100.0, head)
-    rated_flow = flow * 100.0 / speed
-    if flow < pump.min_flow * (1.0 - room) { return none }
-    if rated_flow > pump.head.last_flow() * (1.0 + room) { return none }
-    total += flow
-    watts += 1000.0 * 9.80665 * (flow / 3600.0) * head / (pump.efficiency.at(rated_flow) / 100.0)
-  }
-
-  (total, watts / 1000.0)
-}
-
 test "no setting of the pumps delivers as much for less" (drawn: DrawnStation, seed: u16) {
   set_time_limit(120s)
   station = drawn.station()
@@ -88,7 +44,7 @@ test "no setting of the pumps delivers as much for less" (drawn: DrawnStation, s
     }
 
     if in_service - speeds.size < station.standby { continue }
-    (flow, power) = model_run(station, speeds, 0.0) else continue
+    (flow, power) = model.run(station, speeds, 0.0) else continue
     demand = flow * if rng.below(2) == 0 { 0.999999 } else { rng.float() }
     plan = planner.best(demand) else panic("{speeds} meets the demand of {demand}")
     expect plan.power <= power * 1.0005
@@ -104,6 +60,6 @@ test "the chosen speeds really give the stated flow and power" (drawn: DrawnStat
 
   // A plan may sit exactly on a limit, where the model's own rounding could put it outside.
   speeds = List.filled_by(plan.running.size, i => (plan.running[i], plan.duties[i].speed))
-  (flow, power) = model_run(station, speeds, 1e-6) else panic("the speeds break a rule")
+  (flow, power) = model.run(station, speeds, 1e-6) else panic("the speeds break a rule")
   expect is_near(flow, plan.flow, 1e-5) and is_near(power, plan.power, 1e-5)
 }

@@ -1,5 +1,5 @@
 // Pumps and stations for the tests.
-import ./curve { Curve }
+import ./curve { Curve, Point }
 import ./pump { Pump }
 import ./station { Station }
 
@@ -45,53 +45,96 @@ pub fn level_station(pumps: [Pump], standby: Size = 0) -> Station {
 
 type Digit = Int where 0 <= it <= 9
 
-// A pump for a generated test. Its efficiency curve may have several peaks.
+// Two of these can't be printed in hundredths.
+const top_speeds = [100.0, 100.0, 95.0, 105.0, 100.0, 110.0, 87.5, 97.336, 102.125, 120.0]
+
+// A pump for a generated test. Its efficiency curve may have several peaks, and needn't start or
+// end where its head curve does.
 pub data DrawnPump {
   size: Digit,
+  head_start: Digit,
   head_drops: [Digit; 4],
+  efficiency_start: Digit,
+  efficiency_end: Digit,
   efficiencies: [Digit; 4],
   min_flow: Digit,
+  top_speed: Digit,
   slowing: Digit,
   is_fixed: Bool,
   health: Digit,
 }
 
+// How far the friction curve goes on to its next point, and how much it rises.
+pub data DrawnBend { width: Digit, rise: Digit }
+
 type DrawnPumps = List<DrawnPump> where it.size <= 3
+type DrawnBends = List<DrawnBend> where 1 <= it.size <= 4
+type DrawnStandby = Size where it <= 3
 
 pub data DrawnStation {
   first: DrawnPump,
   others: DrawnPumps,
-  has_standby: Bool,
+  has_twins: Bool,  // The second pump is then just like the first, which makes for ties.
+  standby: DrawnStandby,
   lift: Digit,
-  friction: Digit,
+  lists_no_flow: Bool,
+  friction: DrawnBends,
+}
+
+fn DrawnPump.width(self) -> F64 { 20.0 + 7.0 * F64(@size) }
+
+fn DrawnPump.head(self) -> List<Point> {
+  var points: List<Point> = [(@width() * F64(@head_start) / 10.0, 60.0)]
+  for i in 0..4 {
+    points.push((@width() * F64(i + 1), points[i].1 - 4.0 - F64(@head_drops[i])))
+  }
+
+  points
+}
+
+fn DrawnPump.efficiency(self) -> List<Point> {
+  start = F64(@efficiency_start)
+  var points: List<Point> = [(@width() * start / 10.0, 5.0 * start)]
+  for i in 0..4 {
+    points.push((@width() * F64(i + 1), 85.0 - 7.0 * F64(@efficiencies[i])))
+  }
+
+  points[4].0 += @width() * F64(@efficiency_end % 3 - 1) / 2.0
+  points
 }
 
 fn DrawnPump.pump(self, name: Str) -> Pump {
-  width = 20.0 + 7.0 * F64(@size)
-  var head: List<(F64, F64)> = [(0.0, 60.0)], efficiency: List<(F64, F64)> = [(0.0, 0.0)]
-  for i in 0..4 {
-    head.push((width * F64(i + 1), head[i].1 - 4.0 - F64(@head_drops[i])))
-    efficiency.push((width * F64(i + 1), 85.0 - 7.0 * F64(@efficiencies[i])))
-  }
-
+  max_speed = top_speeds[@top_speed]
   Pump {
     name,
-    head: Curve.through(head),
-    efficiency: Curve.through(efficiency),
-    min_flow: width * F64(@min_flow + 1) / 5.0,
-    min_speed: if @is_fixed { 100.0 } else { 50.0 + 5.0 * F64(@slowing) },
-    max_speed: 100.0,
+    head: Curve.through(@head()),
+    efficiency: Curve.through(@efficiency()),
+    min_flow: @width() * F64(@min_flow + 1) / 5.0,
+    min_speed: if @is_fixed { max_speed } else { max_speed - 50.0 + 5.0 * F64(@slowing) },
+    max_speed,
     is_out_of_service: @health == 7,
   }
 }
 
+fn DrawnStation.pumps(self) -> List<DrawnPump> {
+  var pumps = [@first] + @others
+  if @has_twins and pumps.size > 1 { pumps[1] = @first }
+  pumps
+}
+
 pub fn DrawnStation.station(self) -> Station {
-  var pumps: List<Pump> = [@first.pump("P0")]
-  for other in @others { pumps.push(other.pump("P{pumps.size}")) }
-  Station {
-    pumps,
-    standby: if @has_standby and pumps.any(pump => not pump.is_out_of_service) { 1 } else { 0 },
-    lift: 45.0 - 5.0 * F64(@lift),
-    friction: [(200.0, 2.0 * F64(@friction))],
+  var pumps = List<Pump>()
+  for drawn in @pumps() { pumps.push(drawn.pump("P{pumps.size}")) }
+
+  var friction = List<Point>(), flow = 0.0, loss = 0.0
+  if @lists_no_flow { friction.push((flow, loss)) }
+  for bend in @friction {
+    flow += 50.0 + 25.0 * F64(bend.width)
+    loss += 2.0 * F64(bend.rise)
+    friction.push((flow, loss))
   }
+
+  // A count that's too large wraps around, so that most stations still have pumps to run.
+  in_service = pumps.count(pump => not pump.is_out_of_service)
+  Station { pumps, standby: @standby % (in_service + 1), lift: 45.0 - 5.0 * F64(@lift), friction }
 }
