@@ -5,6 +5,7 @@
 // that are worth running up to are found once, and kept for every demand.
 import ./plan { Plan, power_of }
 import ./pump { Range, rounding }
+import ./safety
 import ./search
 import ./station { Station }
 
@@ -23,19 +24,26 @@ pub fn Candidate.new(station: Station, running: [Int]) -> Candidate {
     flows.append(dips(station, running, limits[i - 1], limits[i]))
   }
 
-  Candidate { running, stops: flows.filter_map(flow => plan.for_flow(station, running, flow)) }
+  Candidate { running, stops: flows.filter_map(flow => checked_plan(station, running, flow)) }
 }
 
 // The most that these pumps deliver together, or 0 if they can't run together at all.
 pub fn Candidate.capacity(self) -> F64 { @stops.map(stop => stop.flow).max() else 0.0 }
 
 pub fn Candidate.cheapest(self, station: Station, demand: F64) -> Plan? {
-  var best = plan.for_flow(station, @running, demand)
+  var best = checked_plan(station, @running, demand)
   for stop in @stops {
     if stop.flow >= demand and stop.power < power_of(best) { best = stop }
   }
 
   best
+}
+
+// Plans that lose are checked too, or one whose power was overstated would lose unnoticed.
+fn checked_plan(station: Station, running: [Int], flow: F64) -> Plan? {
+  found = try plan.for_flow(station, running, flow)
+  if not safety.is_sound(station, flow, found) { panic("a plan failed its check") }
+  found
 }
 
 // The flows, in order, at which the combination may start or stop being able to run. With only
