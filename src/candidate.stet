@@ -50,15 +50,28 @@ fn checked_plan(station: Station, running: [Int], flow: F64) -> Plan? {
 // fixed speeds, two of them close in on the one point where the pumps and the main agree.
 fn limit_flows(station: Station, running: [Int]) -> List<F64> {
   span = flows_with_a_shared_head(station, running) else return []
-
-  // Where friction changes its pace, the main may outrun the pumps or fall back within their reach.
-  bends = station.friction.map(((flow, _)) => flow).filter(flow => span.low < flow < span.high)
-  probes = (search.evenly_spaced(span.low, span.high, scan_steps) + bends).sorted_by(flow => flow)
+  steps = search.evenly_spaced(span.low, span.high, scan_steps)
+  probes = (steps + bends(station, running, span)).sorted_by(flow => flow)
   slow_enough =
     search.changes(probes, flow => reach(station, running, flow) is some(it) and it.low <= flow)
   fast_enough =
     search.changes(probes, flow => reach(station, running, flow) is some(it) and it.high >= flow)
   (slow_enough + fast_enough + [span.low, span.high]).sorted_by(flow => flow)
+}
+
+// The flows within `span` at which friction or a pump's limit changes its pace. There, the main may
+// outrun the pumps or fall back within their reach.
+fn bends(station: Station, running: [Int], span: Range) -> List<F64> {
+  var flows = station.friction.map(((flow, _)) => flow)
+  for at in running {
+    for head in station.pumps[at].corner_heads() {
+      if station.outlet_head(span.low) < head {
+        flows.push(search.farthest(span.low, span.high, flow => station.outlet_head(flow) <= head))
+      }
+    }
+  }
+
+  flows.filter(flow => span.low < flow < span.high)
 }
 
 // The flows at which the main needs a head that every one of the pumps can run against.

@@ -60,3 +60,21 @@ test "a window that the friction curve opens is found, however wide the pump's c
   expect Candidate(station, [0]).capacity() >= 164.0
   expect Candidate(station, [0]).cheapest(station, 1.0) is not none
 }
+
+// A fuzzer found this. Below the window the pump can't go slowly enough, and above it the pump is
+// pushed off the start of its curve. The window is narrower than a step of the scan.
+test "a window at the corner between two of a pump's limits is found" {
+  pump = Pump {
+    ..adjustable_pump("A"),
+    head: Curve.through([(29.8, 100.0), (187.0, 20.0)]),
+    min_flow: 0.2,
+    min_speed: 30.0,
+    max_speed: 200.0,
+  }
+
+  friction = [(10.3, 3.6), (22.2, 164.0), (39.1, 200.0)]
+  station = Station { pumps: [pump], standby: 0, lift: 0.0, friction }
+  expect plan.for_flow(station, [0], 11.0) is not none
+  expect Candidate(station, [0]).capacity() >= 11.0
+  expect Candidate(station, [0]).cheapest(station, 6.0) is not none
+}

@@ -50,6 +50,22 @@ pub fn Pump.heads(self) -> Range {
   }
 }
 
+// The heads at which one of the pump's limits may take over from another. At the least flow, the
+// limits are the minimum speed, the minimum flow and the start of the curves. At the most, they're
+// the top speed and the end of the curves.
+pub fn Pump.corner_heads(self) -> List<F64> {
+  charted = @charted_flows()
+  corners = [
+    (@min_speed / 100.0, charted.low),
+    (@min_speed / 100.0, @min_flow * 100.0 / @min_speed),
+    (@min_flow / charted.low, charted.low),
+    (@max_speed / 100.0, charted.high),
+  ]
+  corners
+    .filter(((_, rated_flow)) => rated_flow > 0.0 and charted.low <= rated_flow <= charted.high)
+    .map(((ratio, rated_flow)) => ratio * ratio * @head.at(rated_flow))
+}
+
 // The speed that makes `head` from this point of the datasheet, whether or not it's allowed.
 fn Pump.speed_for(self, head: F64, rated_flow: F64) -> F64 {
   100.0 * (head / @head.at(rated_flow)).sqrt()
