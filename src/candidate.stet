@@ -12,6 +12,9 @@ import ./station { Station }
 // How many steps a range of flows is scanned in, for its limits and then for dips in power.
 const scan_steps = 32
 
+// The most that a scan for dips spans, as a factor. A wider one would stride over its low flows.
+const widest_scan = 8.0
+
 pub type Candidate {
   running: List<Int>,
   stops: List<Plan>,  // The plans at the combination's limits, and wherever its power dips.
@@ -21,7 +24,13 @@ pub fn Candidate.new(station: Station, running: [Int]) -> Candidate {
   limits = limit_flows(station, running)
   var flows = copy limits
   for i in 1..limits.size {
-    flows.append(dips(station, running, limits[i - 1], limits[i]))
+    var high = limits[i]
+    loop {
+      low = max(high / widest_scan, limits[i - 1])
+      flows.append(dips(station, running, low, high))
+      if low == limits[i - 1] { break }
+      high = low
+    }
   }
 
   Candidate { running, stops: flows.filter_map(flow => checked_plan(station, running, flow)) }

@@ -78,3 +78,28 @@ test "a window at the corner between two of a pump's limits is found" {
   expect Candidate(station, [0]).capacity() >= 11.0
   expect Candidate(station, [0]).cheapest(station, 6.0) is not none
 }
+
+// A fuzzer found this. The table then disagreed with the answer for a demand of 20.
+test "a dip in power is found at the low end of a very wide range" {
+  pump = Pump {
+    ..adjustable_pump("A"),
+    head: Curve.through([(1.0, 620.0), (13.3, 74.6), (80.0, 60.0), (2570.0, 2.2)]),
+    efficiency: Curve.through([
+      (0.0, 0.0),
+      (30.0, 98.0),
+      (74.6, 1e-6),
+      (168.0, 66.5),
+      (3000.0, 54.4),
+    ]),
+    min_flow: 1.7,
+    min_speed: 0.0,
+    max_speed: 73.0,
+  }
+
+  friction = [(0.563, 1.0), (779.0, 22.4), (1170.0, 49.3)]
+  station = Station { pumps: [pump], standby: 0, lift: 0.0, friction }
+  found = Candidate(station, [0]).cheapest(station, 10.0)
+  for flow in 10..=60 {
+    expect power_of(found) <= power_of(plan.for_flow(station, [0], F64(flow)))
+  }
+}
