@@ -43,6 +43,32 @@ pub fn level_station(pumps: [Pump], standby: Size = 0) -> Station {
   Station { pumps, standby, lift: 40.0, friction: [(100.0, 0.0)] }
 }
 
+// For 250.9 m³/h, the cheapest plan holds P0 at its minimum flow, on a main that's steep enough for
+// P2's last hundredth of a percent to matter.
+pub fn tight_station() -> Station {
+  p0 = Pump {
+    name: "P0",
+    head: Curve.through([(82.2, 48.21), (178.1, 44.74), (274.1, 38.72), (370.0, 30.14)]),
+    efficiency: Curve.through([(82.2, 38.4), (178.1, 66.1), (274.1, 75.3), (370.0, 66.1)]),
+    min_flow: 136.1,
+    min_speed: 50.0,
+    max_speed: 95.0,
+    is_out_of_service: false,
+  }
+
+  p2 = Pump {
+    name: "P2",
+    head: Curve.through([(0.0, 49.33), (150.5, 47.64), (300.9, 42.58), (421.3, 36.09)]),
+    efficiency: Curve.through([(0.0, 0.0), (150.5, 52.3), (300.9, 69.8), (421.3, 58.6)]),
+    min_flow: 35.2,
+    min_speed: 30.0,
+    max_speed: 105.0,
+    is_out_of_service: false,
+  }
+
+  Station { pumps: [p0, p2], standby: 0, lift: 5.0, friction: [(851.0, 59.16)] }
+}
+
 type Digit = Int where 0 <= it <= 9
 
 // Two of these can't be printed in hundredths.
