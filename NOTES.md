@@ -27,5 +27,9 @@
   wins.
 - The staging table runs up to the station's capacity, whatever the demands. Its step is the fourth
   digit of that capacity, and a demand between two steps may get either neighbor's combination.
-- Printed speeds are rounded up to a hundredth of a percent, but never out of the pump's range.
+- Printed speeds are in hundredths of a percent, rounded up where that's safe. Otherwise they're
+  moved a little either way, or get more places, until the station settles with every pump within
+  its limits and its curves, the demand met, and the flow and power within 0.5% of the plan's.
+  Rules 1 and 4 are about these speeds. The other printed figures, and rule 5, are about the plan
+  before it's rounded.
 - Demands are answered in the file's order. A demand of 0 runs no pumps.

@@ -2,34 +2,54 @@
 import unicode
 import ./plan { Plan }
 import ./planner { Planner }
-import ./pump { Pump }
+import ./setting
 import ./staging { Scale, Stage }
 import ./station { Station }
 
 // The station's largest flow and power are shown with this many digits.
 const digits = 4
 
-data Answer { demand: F64, plan: Plan? }
+// A plan, and how the station runs at its speeds as they're printed.
+data Advice { plan: Plan, set: Plan }
 
-pub type Report { station: Station, scale: Scale, stages: List<Stage>, answers: List<Answer> }
+// A stage, and the same for its two ends.
+data StageRow { stage: Stage, first_set: Plan, last_set: Plan }
 
-pub fn Report.new(station: Station, demands: [F64]) -> Report {
+data Answer { demand: F64, advice: Advice? }
+
+pub type Report { station: Station, scale: Scale, stages: List<StageRow>, answers: List<Answer> }
+
+// Tests ask for fewer digits, which makes for fewer flows to try.
+pub fn Report.new(station: Station, demands: [F64], table_digits: Int = digits) -> Report {
   planner = Planner(station)
-  scale = Scale(planner.capacity(), digits)
+  scale = Scale(planner.capacity(), table_digits)
   Report {
     station,
     scale,
-    stages: staging.stages(planner, scale),
-    answers: demands.map(demand => Answer { demand, plan: planner.best(demand) }),
+    stages: staging.stages(planner, scale).map(stage => row_for(station, scale, stage)),
+    answers: demands.map(demand => answer_for(planner, demand)),
   }
 }
 
-pub fn Report.has_unmet_demand(self) -> Bool { @answers.any(answer => answer.plan is none) }
+fn row_for(station: Station, scale: Scale, stage: Stage) -> StageRow {
+  StageRow {
+    stage,
+    first_set: setting.rounded(station, scale.flow(stage.first_tick), stage.first),
+    last_set: setting.rounded(station, scale.flow(stage.last_tick), stage.last),
+  }
+}
+
+fn answer_for(planner: Planner, demand: F64) -> Answer {
+  plan = planner.best(demand) else return Answer { demand, advice: none }
+  Answer { demand, advice: Advice { plan, set: setting.rounded(planner.station, demand, plan) } }
+}
+
+pub fn Report.has_unmet_demand(self) -> Bool { @answers.any(answer => answer.advice is none) }
 
 pub fn Report.text(self) -> Text {
   var text = "Staging table, with {@station.standby.with_noun("pump", "pumps")} on standby\n\n"
   text += @staging_table()
-  if @answers.any(answer => answer.plan is not none) { text += "\nDemands\n\n{@demand_table()}" }
+  if @answers.any(answer => answer.advice is not none) { text += "\nDemands\n\n{@demand_table()}" }
   if @has_unmet_demand() { text += "\nDemands that can't be met\n\n{@unmet_lines()}" }
   text
 }
@@ -43,13 +63,14 @@ fn Report.staging_table(self) -> Text {
     ["Stage", "From", "Up to", "Power", "Pumps and their speeds"],
     ["", "m³/h", "m³/h", "kW", "%"],
   ]
-  for at, stage in @stages {
+  for at, row in @stages {
+    stage = row.stage
     rows.push([
       "{at + 1}",
       @tick_text(stage.first_tick),
       @tick_text(stage.last_tick),
       span(@power_text(stage.first.power), @power_text(stage.last.power)),
-      @speed_spans(stage.first, stage.last),
+      @speed_spans(row.first_set, row.last_set),
     ])
   }
 
@@ -60,7 +81,7 @@ fn Report.speed_spans(self, first: Plan, last: Plan) -> Text {
   var parts = List<Text>()
   for i, at in first.running {
     pump = @station.pumps[at]
-    speeds = span(speed_text(pump, first.duties[i].speed), speed_text(pump, last.duties[i].speed))
+    speeds = span(speed_text(first.duties[i].speed), speed_text(last.duties[i].speed))
     parts.push("{pump.name} {speeds}")
   }
 
@@ -74,7 +95,7 @@ fn Report.demand_table(self) -> Text {
   ]
 
   for answer in @answers {
-    if answer.plan is some(plan) { rows.append(@plan_rows(answer.demand, plan)) }
+    if answer.advice is some(advice) { rows.append(@plan_rows(answer.demand, advice)) }
   }
 
   unicode.format_table(rows, [
@@ -91,7 +112,8 @@ fn Report.demand_table(self) -> Text {
 }
 
 // A row for each running pump. The first also has the figures for the whole station.
-fn Report.plan_rows(self, demand: F64, plan: Plan) -> List<List<Text>> {
+fn Report.plan_rows(self, demand: F64, advice: Advice) -> List<List<Text>> {
+  plan = advice.plan
   totals: List<Text> = [
     "{demand}",
     @flow_text(plan.flow),
@@ -106,7 +128,7 @@ fn Report.plan_rows(self, demand: F64, plan: Plan) -> List<List<Text>> {
     start: List<Text> = if i == 0 { totals } else { List.filled(totals.size, "") }
     start + [
       pump.name,
-      speed_text(pump, duty.speed),
+      speed_text(advice.set.duties[i].speed),
       @flow_text(duty.flow),
       duty.efficiency.to_fixed(1),
       @power_text(duty.power),
@@ -116,14 +138,14 @@ fn Report.plan_rows(self, demand: F64, plan: Plan) -> List<List<Text>> {
 
 fn Report.unmet_lines(self) -> Text {
   reason = if @stages.last() is some(top) {
-    "the allowed combinations reach only {@tick_text(top.last_tick)} m³/h"
+    "the allowed combinations reach only {@tick_text(top.stage.last_tick)} m³/h"
   } else {
     "no allowed combination can run"
   }
 
   var text = ""
   for answer in @answers {
-    if answer.plan is none { text += "{answer.demand} m³/h: {reason}\n" }
+    if answer.advice is none { text += "{answer.demand} m³/h: {reason}\n" }
   }
 
   text
@@ -138,15 +160,12 @@ fn Report.tick_text(self, tick: Int) -> Text { @scale.flow(tick).to_fixed(@scale
 fn Report.flow_text(self, flow: F64) -> Text { flow.to_fixed(max(@scale.places(), 1)) }
 
 fn Report.power_text(self, power: F64) -> Text {
-  peak = @stages.last()?.last.power else 0.0
+  peak = @stages.last()?.stage.last.power else 0.0
   power.to_fixed(max(Scale(peak, digits).places(), 1))
 }
 
-// An operator sets what's printed. Near its minimum flow, a pump loses a lot of flow for a little
-// speed, so the speed is rounded up, though never out of its range.
-fn speed_text(pump: Pump, speed: F64) -> Text {
-  hundredths = (speed * 100.0 - 1e-4).ceil()  // The solver's last digits aren't worth a hundredth.
-  shown = (hundredths / 100.0).clamp(pump.min_speed, pump.max_speed)
-  text = shown.to_fixed(2)
-  if text.to_float() == shown { text } else { "{shown}" }
+// An operator sets what's printed, so this has to read back as the very speed that was checked.
+fn speed_text(speed: F64) -> Text {
+  text = speed.to_fixed(setting.fewest_places)
+  if text.to_float() == speed { text } else { "{speed}" }
 }

@@ -1,7 +1,125 @@
-import ./samples { fixed_pump }
+import ./model
+import ./samples { DrawnStation, is_near, tight_station }
 
-test "a printed speed is rounded up, and stays in the pump's range" {
-  pump = Pump { ..fixed_pump("A"), min_speed: 62.5, max_speed: 97.336 }
-  expect [62.5, 80.00000001, 80.001, 97.336].map(speed => speed_text(pump, speed))
-    == ["62.50", "80.00", "80.01", "97.336"]
+test speed_text {
+  62.5        => "62.50"
+  80.01       => "80.01"
+  97.336      => "97.336"
+  80.00000001 => "80.00000001"
+}
+
+// The tests below read the printed text as an operator would, and set the model to what it says.
+
+// A flow that's promised, the pumps and speeds for it, and the power that's stated.
+data Instruction { flow: F64, speeds: List<(Int, F64)>, power: Text }
+
+data Printout { stages: List<(Instruction, Instruction)>, met: List<Instruction>, unmet: List<F64> }
+
+fn number(word: Str) -> F64 {
+  word.trim_suffix(",").to_float() else panic("{word} isn't a number")
+}
+
+// Reads "1 to 2", or "1" for both ends, and moves past it.
+fn read_span(words: [Str], edit at: Int) -> (Text, Text) {
+  size = if words.get(at + 1) == "to" { 3 } else { 1 }
+  at += size
+  (words[at - size], words[at - 1])
+}
+
+fn position_of(station: Station, name: Str) -> Int {
+  station.pumps.find_where(pump => pump.name == name) else panic("there's no pump {name}")
+}
+
+fn read_stage(station: Station, words: [Str]) -> (Instruction, Instruction) {
+  var at = 3
+  powers = read_span(words, edit at)
+  var first = Instruction { flow: number(words[1]), speeds: [], power: powers.0 }
+  var last = Instruction { flow: number(words[2]), speeds: [], power: powers.1 }
+  while at < words.size {
+    pump = position_of(station, words[at])
+    at += 1
+    speeds = read_span(words, edit at)
+    first.speeds.push((pump, number(speeds.0)))
+    last.speeds.push((pump, number(speeds.1)))
+  }
+
+  (first, last)
+}
+
+fn read_printout(station: Station, text: Str) -> Printout {
+  var printout = Printout { stages: [], met: [], unmet: [] }, is_past_stages = false
+  for line in text.lines() {
+    words = line.words().list()
+    if words.first() == "Demands" { is_past_stages = true }
+    if not is_past_stages {
+      if words.first()?.to_int() is not none { printout.stages.push(read_stage(station, words)) }
+    } else if words.get(1) == "m³/h:" {
+      printout.unmet.push(number(words[0]))
+    } else {
+      if words.first()?.to_float() is some(flow) {
+        printout.met.push(Instruction { flow, speeds: [], power: words[3] })
+      }
+
+      at = words.find_where(word => station.pumps.any(pump => pump.name == word)) else continue
+      edit latest = printout.met.last() else panic("a pump's row comes after its demand")
+      latest.speeds.push((position_of(station, words[at]), number(words[at + 1])))
+    }
+  }
+
+  printout
+}
+
+fn expect_safe_and_enough(station: Station, told: Instruction) {
+  in_service = station.pumps.count(pump => not pump.is_out_of_service)
+  expect in_service - told.speeds.size >= station.standby
+  for (at, speed) in told.speeds {
+    pump = station.pumps[at]
+    expect not pump.is_out_of_service and pump.min_speed <= speed <= pump.max_speed
+  }
+
+  (flow, power) = model.run(station, told.speeds, 1e-7) else panic("{told} breaks a limit")
+  expect flow >= told.flow * (1.0 - 1e-7)
+  half_a_digit = 0.5 / (10.0).powi((told.power.cut('.').1 else "").size)
+  expect (power - number(told.power)).abs() <= 0.005 * power + half_a_digit
+}
+
+fn expect_a_true_report(station: Station, demands: [F64], report: Report) {
+  printout = read_printout(station, report.text())
+  var top = 0.0
+  for (first, last) in printout.stages {
+    expect is_near(first.flow - top, printout.stages[0].0.flow)
+    expect_safe_and_enough(station, first)
+    expect_safe_and_enough(station, last)
+    top = last.flow
+  }
+
+  for told in printout.met {
+    expect_safe_and_enough(station, told)
+    for (first, last) in printout.stages {
+      if first.flow <= told.flow <= last.flow {
+        expect told.speeds.map(each => each.0) == first.speeds.map(each => each.0)
+      }
+    }
+  }
+
+  expect printout.met.map(told => told.flow) == demands.filter(demand => demand <= top)
+  expect printout.unmet == demands.filter(demand => demand > top)
+  expect report.has_unmet_demand() == not printout.unmet.is_empty()
+}
+
+test "the speeds printed for a pump at its minimum flow keep it there" {
+  set_time_limit(120s)
+  demands = [250.9, 700.0]
+  expect_a_true_report(tight_station(), demands, Report(tight_station(), demands))
+}
+
+test "every printed speed is safe, and does what's said" (drawn: DrawnStation, parts: [u8; 6]) {
+  set_time_limit(120s)
+  station = drawn.station()
+
+  // The demands are flows that the table can print, and some are beyond its end.
+  capacity = Planner(station).capacity()
+  scale = Scale(capacity, 2)
+  demands = parts.map(part => scale.flow(Int(part) % 100))
+  expect_a_true_report(station, demands, Report(station, demands, 2))
 }

@@ -164,3 +164,27 @@ pub fn DrawnStation.station(self) -> Station {
   in_service = pumps.count(pump => not pump.is_out_of_service)
   Station { pumps, standby: @standby % (in_service + 1), lift: 45.0 - 5.0 * F64(@lift), friction }
 }
+
+fn points_json(points: [Point]) -> Text {
+  "[" + points.map(((flow, value)) => "[{flow}, {value}]").join(", ") + "]"
+}
+
+// The same station, as the operator would write it.
+pub fn DrawnStation.file(self, demands: [F64]) -> Text {
+  station = @station()
+  var entries = List<Text>()
+  for at, drawn in @pumps() {
+    pump = station.pumps[at]
+    entries.push("""
+      \{"name": "{pump.name}", "min_flow": {pump.min_flow},
+       "speed": \{"min": {pump.min_speed}, "max": {pump.max_speed}},
+       "head": {points_json(drawn.head())}, "efficiency": {points_json(drawn.efficiency())},
+       "out_of_service": {pump.is_out_of_service}}
+      """)
+  }
+
+  """
+    \{"lift": {station.lift}, "friction": {points_json(station.friction)},
+     "standby": {station.standby}, "demands": {demands}, "pumps": [{entries.join(", ")}]}
+    """
+}

@@ -1,3 +1,5 @@
+import ./samples { DrawnStation }
+
 const sample = `
   {
     "lift": 20, "friction": [[0, 0], [100, 8]], "standby": 1, "demands": [50, 120.5],
@@ -19,6 +21,10 @@ test "reads a station and its demands" {
   expect (a.min_flow, a.min_speed, a.max_speed, a.is_out_of_service) == (20.0, 60.0, 105.0, false)
   expect (b.min_flow, b.min_speed, b.max_speed, b.is_out_of_service) == (30.0, 100.0, 100.0, true)
   expect a.name == "A" and a.head.at(250.0) == 10.0 and a.efficiency.at(150.0) == 80.0
+}
+
+test "a generated station reads back as it was written" (drawn: DrawnStation) {
+  expect parse(drawn.file([7.5, 0.0])) == Request { station: drawn.station(), demands: [7.5, 0.0] }
 }
 
 // The message for the sample with one part of it changed.
