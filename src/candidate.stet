@@ -16,11 +16,14 @@ const scan_steps = 32
 const widest_scan = 8.0
 
 pub type Candidate {
-  running: List<Int>,
+  pub readonly running: List<Int>,
   stops: List<Plan>,  // The plans at the combination's limits, and wherever its power dips.
 }
+  claim every stop in @stops { stop.running == @running }
 
 pub fn Candidate.new(station: Station, running: [Int]) -> Candidate {
+  claim result.running == running
+
   limits = limit_flows(station, running)
   var flows = copy limits
   for i in 1..limits.size {
@@ -40,6 +43,15 @@ pub fn Candidate.new(station: Station, running: [Int]) -> Candidate {
 pub fn Candidate.capacity(self) -> F64 { @stops.map(stop => stop.flow).max() else 0.0 }
 
 pub fn Candidate.cheapest(self, station: Station, demand: F64) -> Plan? {
+  claim if result is some(found) { found.running == @running and found.flow >= demand }
+  claim if 0.0 < demand <= @capacity() { result is not none }
+
+  // Neither delivering the demand exactly, nor any stop that delivers enough, takes less power.
+  claim power_of(result) <= power_of(checked_plan(station, @running, demand))
+  claim every stop in @stops {
+    if stop.flow >= demand { power_of(result) <= stop.power }
+  }
+
   var best = checked_plan(station, @running, demand)
   for stop in @stops {
     if stop.flow >= demand and stop.power < power_of(best) { best = stop }
@@ -50,6 +62,9 @@ pub fn Candidate.cheapest(self, station: Station, demand: F64) -> Plan? {
 
 // Plans that lose are checked too, or one whose power was overstated would lose unnoticed.
 fn checked_plan(station: Station, running: [Int], flow: F64) -> Plan? {
+  claim identical(result, plan.for_flow(station, running, flow))
+  claim if result is some(found) { safety.is_sound(station, flow, found) }
+
   found = try plan.for_flow(station, running, flow)
   if not safety.is_sound(station, flow, found) { panic("a plan failed its check") }
   found

@@ -25,6 +25,8 @@ pub fn power_of(found: Plan?) -> F64 { found?.power else F64.infinity() }
 // The flow fixes the outlet head, and the head fixes what each pump can do. What's left is to share
 // the flow, which is done over the pumps' whole ranges, and then more finely around that answer.
 pub fn for_flow(station: Station, running: [Int], flow: F64) -> Plan? {
+  claim if result is some(plan) { plan.running == running and identical(plan.flow, flow) }
+
   head = station.outlet_head(flow)
   var ranges = List<Range>()
   for at in running { ranges.push(try station.pumps[at].rated_flows(head)) }

@@ -2,13 +2,22 @@
 import ./candidate { Candidate }
 import ./choice
 import ./combinations
-import ./plan { Plan }
+import ./plan { Plan, power_of }
 import ./safety
 import ./station { Station }
 
 pub type Planner { pub readonly station: Station, pub readonly candidates: List<Candidate> }
+  // Every combination that the operator allows is tried, and no other.
+  claim every each in @candidates { combinations.is_allowed(@station, each.running) }
+  claim every running: List<Int> {
+    if combinations.is_allowed(@station, running) {
+      any each in @candidates { each.running == running }
+    }
+  }
 
 pub fn Planner.new(station: Station) -> Planner {
+  claim identical(result.station, station)
+
   Planner {
     station,
     candidates: combinations.all(station).map(running => Candidate(station, running)),
@@ -21,6 +30,22 @@ pub fn Planner.capacity(self) -> F64 { @candidates.map(each => each.capacity()).
 // The plan that delivers at least `demand` with the least power, or none if it can't be met.
 pub fn Planner.best(self, demand: F64) -> Plan? {
   claim if result is some(plan) { safety.keeps_limits(@station, plan) and plan.flow >= demand }
+  claim if result is some(plan) { safety.is_sound(@station, demand, plan) }
+
+  // A demand goes unmet only if no combination has a plan for it, and never within the capacity.
+  claim (result is none) == every each in @candidates { each.cheapest(@station, demand) is none }
+  claim if 0.0 < demand <= @capacity() { result is not none }
+
+  // It's the best of the combinations' plans, so none of them would save more than a tie.
+  claim if result is some(plan) {
+    choice.is_best(plan, @candidates.filter_map(each => each.cheapest(@station, demand)))
+  }
+
+  claim if result is some(plan) {
+    every each in @candidates {
+      plan.power * 0.9999 <= power_of(each.cheapest(@station, demand))
+    }
+  }
 
   choice.decide(@station, demand, @candidates.filter_map(each => each.cheapest(@station, demand)))
 }
