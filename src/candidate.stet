@@ -44,7 +44,7 @@ pub fn Candidate.capacity(self) -> F64 { @stops.map(stop => stop.flow).max() els
 
 pub fn Candidate.cheapest(self, station: Station, demand: F64) -> Plan? {
   claim if result is some(found) { found.running == @running and found.flow >= demand }
-  claim if 0.0 < demand <= @capacity() { result is not none }
+  claim if @capacity() > 0.0 and demand <= @capacity() { result is not none }
 
   // Neither delivering the demand exactly, nor any stop that delivers enough, takes less power.
   claim power_of(result) <= power_of(checked_plan(station, @running, demand))

@@ -1,14 +1,16 @@
 // The staging table: which combination is best over each range of flows.
 //
 // Every flow that the table can print is tried, so even a narrow stage isn't missed.
+import ./candidate { Candidate }
 import ./choice
-import ./plan { Plan, power_of }
+import ./plan { Plan, Power, power_of }
 import ./planner { Planner }
 import ./safety
+import ./station { Station }
 
-// A combination is solved again once its last known power is within this factor of the best. That
+// A combination is solved again once this fraction of its last known power would be the best. That
 // leaves room for a tie, and for the solver's own error.
-const contending = 1.002
+const contending = 0.998
 
 // The flows that the table can print, which are whole numbers of a power of ten. Each is a *tick*.
 pub type Scale { exponent: Int }
@@ -34,6 +36,58 @@ pub fn Scale.flow(self, tick: Int) -> F64 {
 // A run of ticks that share a combination, with the plans at its two ends.
 pub data Stage { first_tick: Int, last_tick: Int, first: Plan, last: Plan }
 
+// A candidate's cheapest plan for some demand.
+data Solved { demand: F64, plan: Plan? }
+
+// Each candidate has been solved, for `demand` or for less. Less makes it no easier to beat, so
+// long as the search never finds that more flow is cheaper.
+spec fn are_solved(rivals: [Solved], planner: Planner, demand: F64) -> Bool {
+  rivals.size == planner.candidates.size and every at, rival in rivals {
+    rival.demand <= demand
+      and identical(rival.plan, planner.candidates[at].cheapest(planner.station, rival.demand))
+      and (rival.plan is not none or not can_reach(planner.candidates[at], rival.demand))
+  }
+}
+
+spec fn can_reach(candidate: Candidate, demand: F64) -> Bool {
+  candidate.capacity() > 0.0 and demand <= candidate.capacity()
+}
+
+spec fn is_unbeaten(plan: Plan, rivals: [Solved]) -> Bool {
+  every rival in rivals {
+    if rival.plan is some(other) { plan.power * 0.9999 <= other.power }
+  }
+}
+
+// It's one of the rivals' plans. None saves more than a tie, and none that ties has fewer pumps.
+spec fn wins(plan: Plan, rivals: [Solved]) -> Bool {
+  (any rival in rivals { rival.plan is some(other) and identical(other, plan) })
+    and is_unbeaten(plan, rivals)
+    and every rival in rivals {
+      if rival.plan is some(other) and is_unbeaten(other, rivals) {
+        plan.running.size <= other.running.size
+      }
+    }
+}
+
+// The plan meets the demand, and wins against every combination.
+pub spec fn is_winner(plan: Plan, planner: Planner, demand: F64) -> Bool {
+  opaque
+  safety.is_sound(planner.station, demand, plan)
+    and any rivals: List<Solved> { are_solved(rivals, planner, demand) and wins(plan, rivals) }
+}
+
+// The stage's pumps win at every one of its ticks, and its two plans are the winners at its ends.
+pub spec fn is_right(stage: Stage, planner: Planner, scale: Scale) -> Bool {
+  is_winner(stage.first, planner, scale.flow(stage.first_tick))
+    and is_winner(stage.last, planner, scale.flow(stage.last_tick))
+    and every tick in stage.first_tick..=stage.last_tick {
+      any plan: Plan {
+        plan.running == stage.first.running and is_winner(plan, planner, scale.flow(tick))
+      }
+    }
+}
+
 // The stages in order, from the first tick up to the last that can be met.
 pub fn stages(planner: Planner, scale: Scale) -> List<Stage> {
   claim if result.size > 0 { result[0].first_tick == 1 }
@@ -45,12 +99,19 @@ pub fn stages(planner: Planner, scale: Scale) -> List<Stage> {
       and safety.keeps_limits(planner.station, stage.last)
   }
 
+  claim every stage in result { is_right(stage, planner, scale) }
+
+  // The table doesn't stop short of the station's capacity.
+  claim not (0.0 < scale.flow((result.last()?.last_tick else 0) + 1) <= planner.capacity())
+
   var sweep = Sweep(planner), found = List<Stage>(), tick = 0
   loop {
+    invariant are_solved(sweep.latest, planner, sweep.demand)
+    invariant tick == (found.last()?.last_tick else 0)
+    invariant every stage in found { is_right(stage, planner, scale) }
+
     tick += 1
-    demand = scale.flow(tick)
-    plan =
-      choice.decide(planner.station, demand, sweep.contenders(planner, demand)) else return found
+    plan = sweep.best(planner, scale.flow(tick)) else return found
     if edit found.last() is some(stage) and stage.first.running == plan.running {
       stage.last_tick = tick
       stage.last = plan
@@ -63,35 +124,84 @@ pub fn stages(planner: Planner, scale: Scale) -> List<Stage> {
 // Saves most of the solving as the demand rises. A combination can't meet a higher demand for less
 // power, so one that was far behind at a lower demand is still behind.
 type Sweep {
-  latest: List<Plan?>,  // Each candidate's cheapest plan, for the last demand it was solved for.
-  leader: Int,          // The candidate that took the least power for the last demand.
+  demand: F64,           // The last that was asked for.
+  latest: List<Solved>,  // One for each candidate.
+  leader: Int,           // The candidate that took the least power for the last demand.
 }
 
 fn Sweep.new(planner: Planner) -> Sweep {
-  Sweep { latest: planner.candidates.map(each => each.cheapest(planner.station, 0.0)), leader: 0 }
+  claim are_solved(result.latest, planner, result.demand)
+
+  latest = planner.candidates.map(each => Solved {
+    demand: 0.0,
+    plan: each.cheapest(planner.station, 0.0),
+  })
+
+  Sweep { demand: 0.0, latest, leader: 0 }
 }
 
-// The plans for `demand` that could win or tie, in the candidates' order. Demands have to rise.
-fn Sweep.contenders(edit self, planner: Planner, demand: F64) -> List<Plan> {
-  @catch_up(planner, @leader, demand)
-  var plans = List<Plan>(), least = power_of(@latest[@leader])
+fn Sweep.best(edit self, planner: Planner, demand: F64) -> Plan? {
+  require demand >= @demand
+  proved require are_solved(@latest, planner, @demand)
+  claim are_solved(@latest, planner, @demand)
+  claim if 0.0 < demand <= planner.capacity() { result is not none }
+  claim if result is some(plan) {
+    is_winner(plan, planner, demand) and safety.keeps_limits(planner.station, plan)
+  }
 
+  @demand = demand
+  @catch_up(planner, @leader)
+  var least = power_of(@latest[@leader].plan)
   for at in 0..@latest.size {
-    if power_of(@latest[at]) > least * contending { continue }
-    @catch_up(planner, at, demand)
-    plan = @latest[at] else continue
-    plans.push(plan)
-    if plan.power < least {
-      least = plan.power
+    invariant are_solved(@latest, planner, demand) and identical(@demand, demand)
+
+    if is_far_behind(@latest[at], least) { continue }
+    @catch_up(planner, at)
+    if power_of(@latest[at].plan) < least {
+      least = power_of(@latest[at].plan)
       @leader = at
     }
   }
 
-  plans
+  best_among(planner.station, demand, @latest, @leader)
 }
 
-fn Sweep.catch_up(edit self, planner: Planner, at: Int, demand: F64) {
-  if @latest[at] is some(plan) and plan.flow < demand {
-    @latest[at] = planner.candidates[at].cheapest(planner.station, demand)
+fn Sweep.catch_up(edit self, planner: Planner, at: Int) {
+  proved require are_solved(@latest, planner, @demand)
+  claim are_solved(@latest, planner, @demand)
+
+  if @latest[at].plan is some(plan) and plan.flow < @demand {
+    @latest[at] = Solved {
+      demand: @demand,
+      plan: planner.candidates[at].cheapest(planner.station, @demand),
+    }
   }
+}
+
+fn is_far_behind(rival: Solved, least: F64) -> Bool { power_of(rival.plan) * contending > least }
+
+// Chooses as if from all the rivals, but passes on only those that are close to the leader.
+fn best_among(station: Station, demand: F64, rivals: [Solved], leader: Int) -> Plan? {
+  claim (result is none) == every rival in rivals { rival.plan is none }
+  claim if result is some(plan) {
+    wins(plan, rivals) and safety.is_sound(station, demand, plan)
+  }
+
+  least = power_of(rivals[leader].plan)
+  contenders = rivals.filter_map(rival => {
+    if is_far_behind(rival, least) { none } else { rival.plan }
+  })
+
+  prove every rival in rivals {
+    if rival.plan is some(plan) { plan.power * contending <= plan.power * 0.9999 <= plan.power }
+  } by {
+    if rival.plan is some(plan) { a_tie_contends(plan.power) }
+  }
+
+  choice.decide(station, demand, contenders)
+}
+
+proof fn a_tie_contends(power: Power) {
+  claim power * contending <= power * 0.9999
+  claim power * 0.9999 <= power
 }

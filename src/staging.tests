@@ -1,5 +1,4 @@
 import ./samples { DrawnStation, adjustable_pump, fixed_pump, level_station }
-import ./station { Station }
 
 test "a scale has the digits asked for, at any size" {
   expect Scale(512.36, 4).flow(1433) == 143.3 and Scale(512.36, 4).places() == 1
