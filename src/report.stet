@@ -2,6 +2,7 @@
 import unicode
 import ./plan { Plan }
 import ./planner { Planner }
+import ./safety
 import ./setting
 import ./staging { Scale, Stage }
 import ./station { Station }
@@ -18,9 +19,38 @@ data StageRow { stage: Stage, first_set: Plan, last_set: Plan }
 data Answer { demand: F64, advice: Advice? }
 
 pub type Report { station: Station, scale: Scale, stages: List<StageRow>, answers: List<Answer> }
+  // Every speed that's printed comes from one of these.
+  claim every row in @stages {
+    is_safe_to_set(@station, @scale.flow(row.stage.first_tick), row.first_set, row.stage.first)
+      and is_safe_to_set(@station, @scale.flow(row.stage.last_tick), row.last_set, row.stage.last)
+  }
+  claim every answer in @answers {
+    if answer.advice is some(advice) {
+      is_safe_to_set(@station, answer.demand, advice.set, advice.plan)
+    }
+  }
+
+spec fn is_safe_to_set(station: Station, demand: F64, set: Plan, plan: Plan) -> Bool {
+  safety.is_sound(station, demand, set)
+    and safety.keeps_limits(station, set)
+    and set.flow >= demand
+    and setting.stands_for(set, plan)
+}
 
 // Tests ask for fewer digits, which makes for fewer flows to try.
 pub fn Report.new(station: Station, demands: [F64], table_digits: Int = digits) -> Report {
+  claim identical(result.station, station)
+
+  // It has the planner's stages, and its answer for each demand, in order.
+  claim identical(
+    result.stages.map(row => row.stage),
+    staging.stages(Planner(station), result.scale),
+  )
+  claim result.answers.size == demands.size and every i, answer in result.answers {
+    identical(answer.demand, demands[i])
+      and identical(answer.advice?.plan, Planner(station).best(demands[i]))
+  }
+
   planner = Planner(station)
   scale = Scale(planner.capacity(), table_digits)
   Report {
@@ -166,6 +196,8 @@ fn Report.power_text(self, power: F64) -> Text {
 
 // An operator sets what's printed, so this has to read back as the very speed that was checked.
 fn speed_text(speed: F64) -> Text {
+  tested claim if 0.0 < speed <= 200.0 { result.to_float() == speed }
+
   text = speed.to_fixed(setting.fewest_places)
   if text.to_float() == speed { text } else { "{speed}" }
 }

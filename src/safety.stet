@@ -20,6 +20,9 @@ pub spec fn keeps_limits(station: Station, plan: Plan) -> Bool {
 
 pub fn is_sound(station: Station, demand: F64, plan: Plan) -> Bool {
   claim if result { keeps_limits(station, plan) and plan.flow >= demand }
+  claim if result {
+    is_balanced(station, plan) and is_rightly_costed(station, plan)
+  }
 
   if plan.duties.size != plan.running.size { return false }
   if plan.running.size > combinations.most_running(station) { return false }
