@@ -40,7 +40,11 @@ pub fn Candidate.new(station: Station, running: [Int]) -> Candidate {
 }
 
 // The most that these pumps deliver together, or 0 if they can't run together at all.
-pub fn Candidate.capacity(self) -> F64 { @stops.map(stop => stop.flow).max() else 0.0 }
+pub fn Candidate.capacity(self) -> F64 {
+  claim every stop in @stops { not (stop.flow > result) }
+
+  @stops.map(stop => stop.flow).max() else 0.0
+}
 
 pub fn Candidate.cheapest(self, station: Station, demand: F64) -> Plan? {
   claim if result is some(found) { found.running == @running and found.flow >= demand }

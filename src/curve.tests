@@ -9,6 +9,13 @@ test "five points of a parabola give the rest of it closely" (step: u8) {
   expect (parabola.at(flow) - (60.0 - flow * flow / 2000.0)).abs() < 0.2
 }
 
+// The model of the station reads curves with this same code, so these figures come from working the
+// published method by hand. The slopes at the three points are -0.2, -27/70 and -0.8.
+test "unevenly spaced points get the slopes of a monotone cubic" {
+  curve = Curve.through([(10.0, 59.0), (20.0, 56.0), (40.0, 44.0)])
+  expect (curve.at(15.0) - 57.732143).abs() < 1e-6 and (curve.at(30.0) - 51.035714).abs() < 1e-6
+}
+
 type Steps = List<(u8, u8)> where it.size >= 2
 
 test "a curve meets its points and never overshoots between them" (steps: Steps, part: u8) {

@@ -18,7 +18,11 @@ pub data Plan {
 }
 
 // For comparing, having no plan is worse than any plan.
-pub fn power_of(found: Plan?) -> F64 { found?.power else F64.infinity() }
+pub fn power_of(found: Plan?) -> F64 {
+  claim if found is some(plan) { result == plan.power } else { result > F64.max_value() }
+
+  found?.power else F64.infinity()
+}
 
 // The speeds that deliver `flow` with the least power, or none if no speeds deliver it.
 //

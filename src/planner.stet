@@ -25,7 +25,11 @@ pub fn Planner.new(station: Station) -> Planner {
 }
 
 // The most that the station delivers with its standby pumps off.
-pub fn Planner.capacity(self) -> F64 { @candidates.map(each => each.capacity()).max() else 0.0 }
+pub fn Planner.capacity(self) -> F64 {
+  claim every each in @candidates { not (each.capacity() > result) }
+
+  @candidates.map(each => each.capacity()).max() else 0.0
+}
 
 // The plan that delivers at least `demand` with the least power, or none if it can't be met.
 pub fn Planner.best(self, demand: F64) -> Plan? {

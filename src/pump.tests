@@ -37,3 +37,12 @@ test "a pump stays where its efficiency is known" {
   pump = Pump { ..adjustable_pump("A"), efficiency: Curve.through([(80.0, 70.0), (120.0, 75.0)]) }
   expect pump.rated_flows(30.0) == Range { low: 80.0, high: 120.0 }
 }
+
+test "a pump has a corner wherever two of its limits meet on its curves" {
+  efficiency = Curve.through([(20.0, 70.0), (250.0, 75.0)])
+  pump = Pump { ..adjustable_pump("A"), efficiency, min_flow: 18.0 }
+
+  // These are 0.5² × 56, 0.5² × 52.8, 0.9² × 56 and 1² × 10.
+  expect pump.corner_heads().map(head => head.to_fixed(2)) == ["14.00", "13.20", "45.36", "10.00"]
+  expect Pump { ..adjustable_pump("A"), min_speed: 0.0 }.corner_heads() == [10.0]
+}

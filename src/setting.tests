@@ -30,6 +30,15 @@ test "a pump at its minimum flow isn't pushed under it by another's rounding" {
   _ = speeds_for(tight_station(), [0, 1], F64(each(2500..2520)) / 10.0)
 }
 
+test "nor is a pump pushed off the start of its curves" {
+  var station = tight_station()
+  station.pumps[0].min_flow = 10.0
+  station.pumps[0].efficiency = Curve.through([(267.5, 75.0), (370.0, 30.0)])
+  for speed in speeds_for(station, [0, 1], F64(each(2500..2520)) / 10.0) {
+    expect speed.to_fixed(2).to_float() == speed
+  }
+}
+
 // Against 40 m, this pump reaches the end of its curves at 85.1257%, with 20.43 m³/h.
 fn short_pump(name: Str) -> Pump {
   efficiency = Curve.through([(0.0, 0.0), (24.0, 95.0)])

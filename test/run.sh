@@ -9,6 +9,13 @@ code=0
 [ "$code" = 1 ]
 diff "$examples/riverside.txt" out
 
+# Output that can't be written has its own exit code.
+if [ -w /dev/full ]; then
+  code=0
+  "$PROGRAM" "$examples/riverside.json" > /dev/full 2> err || code=$?
+  [ "$code" = 3 ]
+fi
+
 # Nine unequal adjustable pumps, with one on standby, and a thousand demands.
 awk 'BEGIN {
   printf "{\"lift\": 28, \"friction\": [[900, 8]], \"standby\": 1, \"demands\": [1"
