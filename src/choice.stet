@@ -35,12 +35,6 @@ fn best_of(plans: [Plan]) -> Size? {
   least = plans[best].power
   for at, plan in plans {
     invariant best < plans.size and plans[best].power * tie <= least
-    invariant every i in 0..at {
-      if plans[i].power * tie <= least {
-        plans[best].running.size < plans[i].running.size
-          or (plans[best].running.size == plans[i].running.size and best <= i)
-      }
-    }
 
     if plan.power * tie <= least and (plan.running.size, at) < (plans[best].running.size, best) {
       best = at

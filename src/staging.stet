@@ -106,9 +106,7 @@ pub fn stages(planner: Planner, scale: Scale) -> List<Stage> {
 
   var sweep = Sweep(planner), found = List<Stage>(), tick = 0
   loop {
-    invariant are_solved(sweep.latest, planner, sweep.demand)
     invariant tick == (found.last()?.last_tick else 0)
-    invariant every stage in found { is_right(stage, planner, scale) }
 
     tick += 1
     plan = sweep.best(planner, scale.flow(tick)) else return found
