@@ -33,7 +33,8 @@ test "a pump at its minimum flow isn't pushed under it by another's rounding" {
 test "nor is a pump pushed off the start of its curves" {
   var station = tight_station()
   station.pumps[0].min_flow = 10.0
-  station.pumps[0].efficiency = Curve.through([(267.5, 75.0), (370.0, 30.0)])
+  station.pumps[0].efficiency = Curve.through([(267.55, 75.0), (370.0, 30.0)])
+  expect speeds_for(station, [0, 1], 250.9) == [50.88, 47.49]
   for speed in speeds_for(station, [0, 1], F64(each(2500..2520)) / 10.0) {
     expect speed.to_fixed(2).to_float() == speed
   }
