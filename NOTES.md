@@ -8,6 +8,9 @@
   service will do, however small. So the table's top flow isn't the station's firm capacity.
 - **Does the minimum flow fall with speed?** We hold it at the stated figure at every speed.
 - **How close is a tie?** We say within 0.01% of the least power.
+- **How finely can a drive's speed be set?** We assume as finely as we print. That's a hundredth of
+  a percent, but more places where no hundredth is found that's safe. Plans keep no margin from a
+  limit, so a drive with coarser steps could take a pump just past one.
 
 ## Rules that must always hold
 1. No pump is told to run below its minimum flow or outside its speed range.

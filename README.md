@@ -44,6 +44,10 @@ The station switches over after each "Up to" flow. Powers and speeds are given f
 ends, and needn't change evenly between them, so list a flow as a demand to get its speeds.
 "Delivered" is above the demand when the pumps can't go that low, or when more takes less power.
 
+Set the speeds just as they're printed. One has more than two decimal places when no hundredth was
+found that's safe and close enough, which is mostly at the very end of a stage. The other figures
+are for the speeds before rounding, and the station's flow and power are within 0.5% of them.
+
 The exit code is 0 if every demand is met, 1 if some can't be, 2 for a bad file or command line,
 and 3 if the output couldn't be written. A file name of `-` reads standard input.
 
@@ -74,21 +78,46 @@ Every combination is tried, so the time doubles with each pump. Five adjustable 
 second, and twelve take up to about a minute.
 
 ## What's proved, checked and tested
-**Proved:**
-- No combination that's tried has a pump that's out of service, or leaves fewer pumps in service
-  off than the standby count.
-- Of the plans found for a flow, the chosen one is within 0.01% of the least power, and no other
-  within that 0.01% has fewer pumps. If any plan was found, one is chosen.
-- The stages follow one another with no gap or overlap, at the precision that's printed.
+The search for a combination's speeds isn't proved. Each plan that it finds is checked as the
+program runs, and the choice among those plans is proved. The proofs cover runs that finish.
 
-**Checked on every chosen plan,** by code apart from the search. The program stops before it prints
-anything if this fails:
+**Proved:**
+- Every combination that the operator allows is tried. None that's tried has a pump that's out of
+  service, or leaves fewer pumps in service off than the standby count.
+- A demand's plan is one of those found for the combinations. It's within 0.01% of the least power
+  among them, and no other within that 0.01% has fewer pumps.
+- A demand goes unmet only if no combination found a plan for it, and never if it's above 0 and
+  within the capacity that the search found. Every demand is answered, in the file's order.
+- The stages start at the table's first step, follow one another with no gap or overlap, and don't
+  stop a whole step short of that capacity.
+- At every step of a stage, its pumps have a checked plan for that flow, which wins by the same rule
+  as a demand's. But each combination's plan may have been found for a lower flow. So the table
+  agrees with the demands as long as the search never finds more flow to be cheaper, which is only
+  tested.
+- Every speed in the report, for a demand or for either end of a stage, belongs to a plan that passed
+  the check below, with the chosen pumps, and with a flow and power within 0.5% of the chosen plan's.
+
+**Checked on every plan that a combination offers, even one that loses,** by code apart from the
+search. The program stops before it prints anything if this fails:
 - Each pump is at or above its minimum flow, and within its speed range.
 - To one part in a million, the flows add up to at least the demand, and each pump is on its curve
   at the head that the main needs.
+- To one part in a million, each pump's efficiency is its curve's, its power follows from its flow,
+  head and efficiency, and the powers add up.
 
-**Only tested:** that every allowed combination is tried; that the search finds each one's cheapest
-speeds and calls a demand unmet only when it is; the power figures; that the stages reach the
-capacity and agree with the demands; and reading and printing. The search samples the curves, so it
-could miss a very narrow dip in power. It's compared with a separate model on generated stations,
-where no setting of the pumps may beat it by 0.05%.
+Rounded speeds get the same check, at the flows where the station settles with them. A flow within
+a billionth of a limit counts as on it. A rounding that fails is passed over, and if all do, the
+plan's own speeds are printed in full. The check shares the reading of the curves with the search.
+
+**Only tested:**
+- That the search finds each combination's cheapest speeds and its whole range of flows, and so the
+  true capacity. It's compared with a separate model on generated stations of up to four pumps,
+  where no setting of the pumps may beat it by 0.05%.
+- That the check refuses a wrong plan, the reading of the curves, and where the station settles.
+- That the table agrees with the demands, and which of two tied combinations of one size wins.
+- Reading the file, and turning the report into text. The tests read the printed text back, and set
+  the model to every speed in it.
+
+The search samples the curves, so it can miss a narrow dip in power or a narrow range of flows. Of
+35,000 random stations with extreme curves, 7 had a table that disagreed with a demand's answer,
+all with an efficiency that falls to almost nothing. None of 4,000 with realistic curves did.
