@@ -94,8 +94,9 @@ program runs, and the choice among those plans is proved. The proofs cover runs 
   as a demand's. But each combination's plan may have been found for a lower flow. So the table
   agrees with the demands as long as the search never finds more flow to be cheaper, which is only
   tested.
-- Every speed in the report, for a demand or for either end of a stage, belongs to a plan that passed
-  the check below, with the chosen pumps, and with a flow and power within 0.5% of the chosen plan's.
+- Every speed in the report, for a demand or for either end of a stage, belongs to a plan that
+  passed the check below, with the chosen pumps, and with a flow and power within 0.5% of the chosen
+  plan's.
 
 **Checked on every plan that a combination offers, even one that loses,** by code apart from the
 search. The program stops before it prints anything if this fails:
