@@ -1,3 +1,5 @@
+import ./curve { Curve }
+import ./model
 import ./samples { adjustable_pump, curved_pump, fixed_pump, is_near, level_station, steep_station }
 
 fn solved(station: Station, running: [Int], flow: F64) -> Plan {
@@ -38,4 +40,38 @@ test "a flow that's too large or too small has no plan" {
   expect for_flow(station, [0, 1], each(120.0, 200.0)) is not none
   expect for_flow(station, [0, 1], each(119.99, 200.01)) is none
   expect for_flow(station, [0], each(99.99, 100.01)) is none
+}
+
+// A fuzzer found this. The best share has B just short of a trough in its efficiency.
+test "the cheapest share is found where a pump's power bends sharply" {
+  a = Pump {
+    ..adjustable_pump("A"),
+    head: Curve.through([(2.93, 546.0), (30.3, 32.6), (308.0, 7.12), (482.0, 1.17)]),
+    efficiency: Curve.through([(1.54, 4.813), (1160.0, 17.31)]),
+    min_flow: 3.03,
+    min_speed: 0.0,
+  }
+
+  b = Pump {
+    ..adjustable_pump("B"),
+    head: Curve.through([
+      (15.7, 478.0),
+      (22.3, 287.0),
+      (51.4, 120.0),
+      (268.0, 9.22),
+      (801.0, 8.17),
+    ]),
+    efficiency: Curve.through([
+      (9.07, 70.32),
+      (25.4, 47.33),
+      (329.0, 4.711),
+      (363.0, 0.124),
+      (928.0, 26.31),
+    ]),
+    min_speed: 70.0,
+  }
+
+  station = Station { pumps: [a, b], standby: 0, lift: 0.25, friction: [(230.0, 1.1)] }
+  (flow, power) = model.run(station, [(0, 100.0), (1, 94.79)], 0.0) else panic("they can run")
+  expect solved(station, [0, 1], flow).power <= power * 1.0005
 }
