@@ -1,6 +1,8 @@
 import ./curve { Curve }
 import ./model
-import ./samples { adjustable_pump, curved_pump, fixed_pump, is_near, level_station, steep_station }
+import ./samples {
+  adjustable_pump, curved_pump, fixed_pump, is_near, level_station, measured_station, steep_station,
+}
 
 fn solved(station: Station, running: [Int], flow: F64) -> Plan {
   for_flow(station, running, flow) else panic("there should be a plan")
@@ -74,4 +76,22 @@ test "the cheapest share is found where a pump's power bends sharply" {
   station = Station { pumps: [a, b], standby: 0, lift: 0.25, friction: [(230.0, 1.1)] }
   (flow, power) = model.run(station, [(0, 100.0), (1, 94.79)], 0.0) else panic("they can run")
   expect solved(station, [0, 1], flow).power <= power * 1.0005
+}
+
+test "with measured curves, no other share of the flow takes less power" (seed: u16) {
+  set_time_limit(120s)
+  station = measured_station(seed)
+  [a, b] = station.pumps else panic("there are two")
+  for flow in search.evenly_spaced(50.0, 600.0, 20) {
+    head = station.outlet_head(flow)
+    (some(a_range), some(b_range)) = (a.rated_flows(head), b.rated_flows(head)) else continue
+    least = power_of(for_flow(station, [0, 1], flow))
+    for rated_flow in search.evenly_spaced(b_range.low, b_range.high, 300) {
+      b_duty = b.duty(head, rated_flow)
+      a_duty = a.duty(head, a.rated_flow_for(head, a_range, flow - b_duty.flow))
+      if is_near(a_duty.flow + b_duty.flow, flow, 1e-9) {
+        expect least <= (a_duty.power + b_duty.power) * 1.0005
+      }
+    }
+  }
 }

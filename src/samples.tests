@@ -1,4 +1,5 @@
 // Pumps and stations for the tests.
+import random
 import ./curve { Curve, Point }
 import ./pump { Pump }
 import ./station { Station }
@@ -67,6 +68,36 @@ pub fn tight_station() -> Station {
   }
 
   Station { pumps: [p0, p2], standby: 0, lift: 5.0, friction: [(851.0, 59.16)] }
+}
+
+// A `curved_pump` whose efficiency was measured on site, at up to 50 uneven flows. Each reading is
+// too low by as much as 2, 5, 10 or even 90%.
+fn measured_pump(name: Str, edit rng: random.Rng) -> Pump {
+  size = 50.0 + 250.0 * rng.float()
+  best = 55.0 + 30.0 * rng.float()
+  stride = 0.03 + 0.12 * rng.float()
+  error = rng.choice([0.02, 0.05, 0.1, 0.9]) else panic("there are four")
+
+  var readings = List<Point>(), x = 0.1 + 0.4 * rng.float()
+  while x < 1.5 {
+    readings.push((size * x, best * x * (2.0 - x) * (1.0 - error * rng.float())))
+    x += stride * (0.1 + 1.8 * rng.float())
+  }
+
+  Pump { ..curved_pump(name, size), efficiency: Curve.through(readings) }
+}
+
+// Two pumps with measured curves. The second may have a fixed speed.
+pub fn measured_station(seed: u16) -> Station {
+  var rng = random.new(u64(seed))
+  var pumps: List<Pump> = [measured_pump("A", edit rng), measured_pump("B", edit rng)]
+  if rng.below(3) == 0 { pumps[1].min_speed = 100.0 }
+  Station {
+    pumps,
+    standby: 0,
+    lift: 25.0 + 20.0 * rng.float(),
+    friction: [(400.0, 12.0 * rng.float())],
+  }
 }
 
 type Digit = Int where 0 <= it <= 9
