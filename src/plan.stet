@@ -7,6 +7,15 @@ import ./station { Station }
 // How many steps an adjustable pump's range is cut into, in each pass.
 const passes = [32, 20, 20]
 
+// A step is cut up if a straight line across it misses the power by more than this fraction.
+const most_bend = 4e-4
+
+// Against one head, only a change in efficiency bends the power. One under this fraction is let be.
+const nearly_level = 2e-3
+
+// No piece of a step is narrower than this fraction of its flow.
+const finest_cut = 1e-4
+
 pub type Power = F64 where 0.0 <= it <= F64.max_value()
 
 pub data Plan {
@@ -65,12 +74,41 @@ fn samples(pump: Pump, head: F64, range: Range, steps: Size) -> List<Sample> {
   rated_flows.append(pump.efficiency.listed_flows().filter(flow => range.low < flow < range.high))
   rated_flows.sort_by(flow => flow)
 
-  var found = List<Sample>()
-  for rated_flow in rated_flows {
-    duty = pump.duty(head, rated_flow)
-    if found.last() is some(last) and duty.flow <= last.flow { continue }
-    found.push(Sample { flow: duty.flow, power: duty.power })
+  probes = rated_flows.map(rated_flow => probe(pump, head, rated_flow))
+  var found: List<Sample> = [probes[0].sample]
+  for i in 1..probes.size { add_step(edit found, pump, head, probes[i - 1], probes[i]) }
+  found
+}
+
+// A sample, and the point of the datasheet that it comes from.
+data Probe { rated_flow: F64, efficiency: F64, sample: Sample }
+
+fn probe(pump: Pump, head: F64, rated_flow: F64) -> Probe {
+  Duty { flow, efficiency, power, .. } = pump.duty(head, rated_flow)
+  Probe { rated_flow, efficiency, sample: Sample { flow, power } }
+}
+
+// Adds the samples after `from`, as far as `to`. The sharing takes power to be straight between
+// samples, so a step that bends is cut up. That's in thirds, since the middle of an S is on the
+// straight line.
+fn add_step(edit found: List<Sample>, pump: Pump, head: F64, from: Probe, to: Probe) {
+  third = (to.rated_flow - from.rated_flow) / 3.0
+  may_bend = (to.efficiency - from.efficiency).abs() > nearly_level * to.efficiency
+  if may_bend and third > finest_cut * to.rated_flow {
+    early = probe(pump, head, from.rated_flow + third)
+    late = probe(pump, head, to.rated_flow - third)
+    if is_off_line(early.sample, from, to) or is_off_line(late.sample, from, to) {
+      add_step(edit found, pump, head, from, early)
+      add_step(edit found, pump, head, early, late)
+      add_step(edit found, pump, head, late, to)
+      return
+    }
   }
 
-  found
+  if to.sample.flow > found[found.size - 1].flow { found.push(to.sample) }
+}
+
+fn is_off_line(sample: Sample, from: Probe, to: Probe) -> Bool {
+  straight = sharing.power_between(from.sample, to.sample, sample.flow)
+  (straight - sample.power).abs() > most_bend * sample.power
 }

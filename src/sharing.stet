@@ -58,7 +58,7 @@ pub fn cheapest(curves: [List<Sample>], total: F64) -> List<F64>? {
 
 fn slope(from: Sample, to: Sample) -> F64 { (to.power - from.power) / (to.flow - from.flow) }
 
-fn power_between(from: Sample, to: Sample, flow: F64) -> F64 {
+pub fn power_between(from: Sample, to: Sample, flow: F64) -> F64 {
   from.power + slope(from, to) * (flow - from.flow)
 }
 
