@@ -103,3 +103,18 @@ test "a dip in power is found at the low end of a very wide range" {
     expect power_of(found) <= power_of(plan.for_flow(station, [0], F64(flow)))
   }
 }
+
+// One reading is a little high, and the dip that it makes is narrower than a step of the scan.
+test "a dip in power between close readings is found" {
+  efficiency = Curve.through([
+    (20.0, 60.0),
+    (78.0, 70.0),
+    (79.0, 70.0),
+    (80.0, 72.0),
+    (81.0, 70.0),
+    (250.0, 70.0),
+  ])
+  station = level_station([Pump { ..adjustable_pump("A"), efficiency, max_speed: 120.0 }])
+  found = Candidate(station, [0]).cheapest(station, 75.2)
+  expect power_of(found) <= power_of(plan.for_flow(station, [0], 76.2))
+}
