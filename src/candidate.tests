@@ -1,6 +1,8 @@
 import ./curve { Curve }
 import ./pump { Pump }
-import ./samples { adjustable_pump, fixed_pump, is_near, level_station, steep_station }
+import ./samples {
+  adjustable_pump, fixed_pump, is_near, level_station, measured_station, steep_station,
+}
 
 fn delivered(station: Station, running: [Int], demand: F64) -> F64 {
   (Candidate(station, running).cheapest(station, demand) else panic("it should be met")).flow
@@ -117,4 +119,18 @@ test "a dip in power between close readings is found" {
   station = level_station([Pump { ..adjustable_pump("A"), efficiency, max_speed: 120.0 }])
   found = Candidate(station, [0]).cheapest(station, 75.2)
   expect power_of(found) <= power_of(plan.for_flow(station, [0], 76.2))
+}
+
+// The table skips a combination that was behind at a lower flow, so it rests on this.
+test "with measured curves, no higher flow takes less power than a demand's plan" (seed: u16) {
+  set_time_limit(120s)
+  station = measured_station(seed)
+  running: List<Int> = each([0], [0, 1])
+  candidate = Candidate(station, running)
+  var least = F64.infinity()
+  for step in reverse 1..=400 {
+    power = power_of(candidate.cheapest(station, candidate.capacity() * (F64(step) / 400.0)))
+    expect power <= least * 1.0005
+    least = min(least, power)
+  }
 }
