@@ -15,6 +15,12 @@ const scan_steps = 32
 // The most that a scan for dips spans, as a factor. A wider one would stride over its low flows.
 const widest_scan = 8.0
 
+// How far a pump may move in a step of that scan, in gaps between the points of its efficiency.
+const longest_move = 0.2
+
+// A step that's this fraction of the flow is fine enough, even if the best share jumps within it.
+const finest_step = 1e-3
+
 pub type Candidate {
   pub readonly running: List<Int>,
   stops: List<Plan>,  // The plans at the combination's limits, and wherever its power dips.
@@ -135,22 +141,69 @@ fn reach(station: Station, running: [Int], flow: F64) -> Range? {
 
 // The flows from `low` to `high` that take less power than those on either side.
 fn dips(station: Station, running: [Int], low: F64, high: F64) -> List<F64> {
-  flows = search.evenly_spaced(low, high, scan_steps)
-  powers = flows.map(flow => power_of(plan.for_flow(station, running, flow)))
+  steps = steps_for_dips(station, running, low, high)
+  coarse = search.evenly_spaced(low, high, steps).map(flow => trial(station, running, flow))
+  var trials: List<Trial> = [coarse[0]]
+  for i in 1..coarse.size {
+    add_step(edit trials, station, running, coarse[i - 1], coarse[i])
+  }
+
   var found = List<F64>()
-  for i, power in powers {
-    before = max(i - 1, 0)
-    after = min(i + 1, scan_steps)
-    if power < F64.infinity() and power <= powers[before] and power <= powers[after] {
-      found.push(
-        search.lowest(
-          flows[before],
-          flows[after],
-          flow => power_of(plan.for_flow(station, running, flow)),
-        )
-      )
+  for i, here in trials {
+    before = trials[max(i - 1, 0)]
+    after = trials[min(i + 1, trials.size - 1)]
+    if here.power < F64.infinity() and here.power <= before.power and here.power <= after.power {
+      found.push(search.lowest(before.flow, here.flow, after.flow, flow => {
+        power_of(plan.for_flow(station, running, flow))
+      }))
     }
   }
 
   found
+}
+
+// A share that puts the pumps on narrow peaks of efficiency is the best only briefly, and leaves no
+// sign in the plans on either side. So there are enough steps for two in any climb to such a peak.
+fn steps_for_dips(station: Station, running: [Int], low: F64, high: F64) -> Size {
+  climb = running.map(at => station.pumps[at].narrowest_climb()).min() else return scan_steps
+  steps = (high - low) / max(climb / 2.0, finest_step * high)
+  max(steps.ceil().to_int() else panic("running pumps have a flow"), scan_steps)
+}
+
+// The power for a flow, and each pump's position on its efficiency curve, if there's a plan.
+data Trial { flow: F64, power: F64, positions: List<F64>? }
+
+fn trial(station: Station, running: [Int], flow: F64) -> Trial {
+  found = plan.for_flow(station, running, flow)
+    else return Trial { flow, power: F64.infinity(), positions: none }
+  positions = List.filled_by(running.size, i => {
+    duty = found.duties[i]
+    station.pumps[running[i]].efficiency.position(100.0 * duty.flow / duty.speed)
+  })
+
+  Trial { flow, power: found.power, positions }
+}
+
+// Adds the trials after `from`, as far as `to`. Any point of an efficiency curve may make a dip, so
+// a step is halved until no pump strides along its curve.
+fn add_step(
+  edit trials: List<Trial>,
+  station: Station,
+  running: [Int],
+  from: Trial,
+  take to: Trial,
+) {
+  if is_stride(from, to) and to.flow - from.flow > finest_step * to.flow {
+    middle = trial(station, running, (from.flow + to.flow) / 2.0)
+    add_step(edit trials, station, running, from, middle)
+    add_step(edit trials, station, running, middle, to)
+  } else {
+    trials.push(to)
+  }
+}
+
+fn is_stride(from: Trial, to: Trial) -> Bool {
+  from.positions is some(starts)
+    and to.positions is some(ends)
+    and any i, start in starts { (ends[i] - start).abs() > longest_move }
 }

@@ -121,11 +121,7 @@ test "a dip in power between close readings is found" {
   expect power_of(found) <= power_of(plan.for_flow(station, [0], 76.2))
 }
 
-// The table skips a combination that was behind at a lower flow, so it rests on this.
-test "with measured curves, no higher flow takes less power than a demand's plan" (seed: u16) {
-  set_time_limit(120s)
-  station = measured_station(seed)
-  running: List<Int> = each([0], [0, 1])
+fn expect_more_is_never_cheaper(station: Station, running: [Int]) {
   candidate = Candidate(station, running)
   var least = F64.infinity()
   for step in reverse 1..=400 {
@@ -133,4 +129,16 @@ test "with measured curves, no higher flow takes less power than a demand's plan
     expect power <= least * 1.0005
     least = min(least, power)
   }
+}
+
+// The table skips a combination that was behind at a lower flow, so it rests on this.
+test "with measured curves, no higher flow takes less power than a demand's plan" (seed: u16) {
+  set_time_limit(120s)
+  running: List<Int> = each([0], [0, 1])
+  expect_more_is_never_cheaper(measured_station(seed), running)
+}
+
+// From 335.6 to 337.1 m³/h, and nowhere else nearby, both pumps can sit on a peak.
+test "a dip is found where the best share jumps away and back" {
+  expect_more_is_never_cheaper(measured_station(294), [0, 1])
 }

@@ -33,7 +33,7 @@ pub fn Curve.listed_flows(self) -> List<F64> { @knots.map(knot => knot.flow) }
 
 // The flow should be between the first and the last, give or take rounding.
 pub fn Curve.at(self, flow: F64) -> F64 {
-  after = 1 + @knots[1..@knots.size - 1].partition_point(knot => knot.flow <= flow)
+  after = @knot_after(flow)
   left = @knots[after - 1]
   right = @knots[after]
   width = right.flow - left.flow
@@ -42,6 +42,18 @@ pub fn Curve.at(self, flow: F64) -> F64 {
 
   rest * rest * (left.value * (1.0 + 2.0 * done) + left.slope * width * done)
     + done * done * (right.value * (1.0 + 2.0 * rest) - right.slope * width * rest)
+}
+
+// Where a flow is among the listed points. Halfway from the first to the second is 0.5.
+pub fn Curve.position(self, flow: F64) -> F64 {
+  after = @knot_after(flow)
+  F64(after) - (@knots[after].flow - flow) / (@knots[after].flow - @knots[after - 1].flow)
+}
+
+fn Curve.knot_after(self, flow: F64) -> Int {
+  claim 1 <= result < @knots.size
+
+  1 + @knots[1..@knots.size - 1].partition_point(knot => knot.flow <= flow)
 }
 
 // The straight line between two neighboring points.

@@ -16,6 +16,12 @@ test "unevenly spaced points get the slopes of a monotone cubic" {
   expect (curve.at(15.0) - 57.732143).abs() < 1e-6 and (curve.at(30.0) - 51.035714).abs() < 1e-6
 }
 
+test "a position counts the gaps between points, however wide they are" {
+  curve = Curve.through([(10.0, 59.0), (20.0, 56.0), (40.0, 44.0)])
+  expect [10.0, 15.0, 20.0, 25.0, 40.0].map(flow => curve.position(flow))
+    == [0.0, 0.5, 1.0, 1.25, 2.0]
+}
+
 type Steps = List<(u8, u8)> where it.size >= 2
 
 test "a curve meets its points and never overshoots between them" (steps: Steps, part: u8) {

@@ -66,6 +66,21 @@ pub fn Pump.corner_heads(self) -> List<F64> {
     .map(((ratio, rated_flow)) => ratio * ratio * @head.at(rated_flow))
 }
 
+// The narrowest gap between two listed points across which efficiency rises faster than flow, so
+// that more flow may take less power. It's infinite for a usual curve, which has none.
+pub fn Pump.narrowest_climb(self) -> F64 {
+  flows = @efficiency.listed_flows()
+  var narrowest = F64.infinity()
+  for i in 1..flows.size {
+    (low, high) = (flows[i - 1], flows[i])
+    if @efficiency.at(high) * low > @efficiency.at(low) * high {
+      narrowest = min(narrowest, high - low)
+    }
+  }
+
+  narrowest
+}
+
 // The speed that makes `head` from this point of the datasheet, whether or not it's allowed.
 fn Pump.speed_for(self, head: F64, rated_flow: F64) -> F64 {
   100.0 * (head / @head.at(rated_flow)).sqrt()

@@ -46,3 +46,9 @@ test "a pump has a corner wherever two of its limits meet on its curves" {
   expect pump.corner_heads().map(head => head.to_fixed(2)) == ["14.00", "13.20", "45.36", "10.00"]
   expect Pump { ..adjustable_pump("A"), min_speed: 0.0 }.corner_heads() == [10.0]
 }
+
+test "only a rise in efficiency that outruns the flow is a climb" {
+  points = [(0.0, 0.0), (50.0, 40.0), (60.0, 50.0), (61.0, 50.5), (65.0, 60.0), (66.0, 30.0)]
+  expect Pump { ..fixed_pump("A"), efficiency: Curve.through(points) }.narrowest_climb() == 4.0
+  expect fixed_pump("A").narrowest_climb() == F64.infinity()
+}

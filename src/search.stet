@@ -30,12 +30,13 @@ pub fn changes(probes: [F64], holds: fn(F64) -> Bool) -> List<F64> {
   found
 }
 
-// Returns where `cost` is least, to a ten-thousandth of the range, if it has one valley there.
-pub fn lowest(low: F64, high: F64, cost: fn(F64) -> F64) -> F64 {
-  var best = (low + high) / 2.0, reach = (high - low) / 4.0
-  var least = cost(best)
-  for _ in 0..13 {
+// Returns where `cost` is least, to a ten-thousandth of the range, if it has one valley there. That
+// never costs more than `start`, which is in the range.
+pub fn lowest(low: F64, start: F64, high: F64, cost: fn(F64) -> F64) -> F64 {
+  var best = start, least = cost(start), reach = max(start - low, high - start) / 2.0
+  for _ in 0..14 {
     for probe in [best - reach, best + reach] {
+      if not (low < probe < high) { continue }
       probe_cost = cost(probe)
       if probe_cost < least {
         best = probe
@@ -54,4 +55,4 @@ expect farthest(10.0, 0.0, x => x >= 2.5) == 2.5
 expect farthest(0.0, 10.0, x => x < 99.0) == 10.0
 expect evenly_spaced(1.0, 2.0, 4) == [1.0, 1.25, 1.5, 1.75, 2.0]
 expect changes([0.0, 2.0, 4.0, 6.0], x => 1.5 <= x <= 5.0) == [1.5, 5.0]
-expect (lowest(0.0, 10.0, x => (x - 7.3).abs()) - 7.3).abs() < 0.001
+expect (lowest(0.0, each(0.0, 1.0, 7.0, 10.0), 10.0, x => (x - 7.3).abs()) - 7.3).abs() < 0.001
