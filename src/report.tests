@@ -1,5 +1,6 @@
 import ./model
-import ./samples { DrawnStation, is_near, tight_station }
+import ./pump { Pump }
+import ./samples { DrawnStation, adjustable_pump, is_near, level_station, tight_station }
 
 test speed_text {
   62.5        => "62.50"
@@ -122,4 +123,21 @@ test "every printed speed is safe, and does what's said" (drawn: DrawnStation, p
   scale = Scale(capacity, 2)
   demands = parts.map(part => scale.flow(Int(part) % 100))
   expect_a_true_report(station, demands, Report(station, demands, 2))
+}
+
+// The pump delivers from 20.04 to 99.95 m³/h, and the table goes up to 99.9.
+fn lines_for(demands: [F64]) -> List<Text> {
+  pump = Pump { ..adjustable_pump("A"), min_flow: 20.04 }
+  text = Report(Station { ..level_station([pump]), lift: 40.01 }, demands, 3).text()
+  text.lines().map(line => line.words().list().join(" "))
+}
+
+test "a flow isn't rounded to below its demand or its pump's minimum" {
+  expect lines_for([80.04]).last() == "80.04 80.04 40.01 10.90 A 96.09 80.0 80.0 10.90"
+  expect lines_for([5.0]).last() == "5 20.0 40.01 2.73 A 85.07 20.04 80.0 2.73"
+}
+
+test "the station isn't said to stop short of a demand that it meets" {
+  expect lines_for([99.94, 100.0]).last()
+    == "100 m³/h: the allowed combinations reach only 99.94 m³/h"
 }
