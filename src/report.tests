@@ -141,3 +141,21 @@ test "the station isn't said to stop short of a demand that it meets" {
   expect lines_for([99.94, 100.0]).last()
     == "100 m³/h: the allowed combinations reach only 99.94 m³/h"
 }
+
+test "no printed flow is under what it has to reach" (drawn: DrawnStation, parts: [u8; 4]) {
+  set_time_limit(120s)
+  var station = drawn.station()
+  for edit pump in station.pumps { pump.min_flow += F64(parts[0]) / 1000.0 }
+  capacity = Planner(station).capacity()
+  demands = parts.map(part => capacity * (F64(part) / 255.0)) + [capacity, capacity + 1.0]
+
+  text = Report(station, demands, 1).text()
+  answers = text.cut_text("\nDemands\n").1 else panic("the capacity is met")
+  for line in answers.lines() {
+    words = line.words().list()
+    if line.contains("reach only") { expect number(words[words.size - 2]) >= capacity }
+    at = words.find_where(word => station.pumps.any(pump => pump.name == word)) else continue
+    expect number(words[at + 2]) >= station.pumps[position_of(station, words[at])].min_flow
+    if at > 0 { expect number(words[1]) >= number(words[0]) }
+  }
+}
