@@ -146,7 +146,7 @@ fn Report.plan_rows(self, demand: F64, advice: Advice) -> List<List<Text>> {
   plan = advice.plan
   totals: List<Text> = [
     "{demand}",
-    @flow_text(plan.flow),
+    @flow_text(plan.flow, demand),
     plan.head.to_fixed(2),
     @power_text(plan.power),
   ]
@@ -159,7 +159,7 @@ fn Report.plan_rows(self, demand: F64, advice: Advice) -> List<List<Text>> {
     start + [
       pump.name,
       speed_text(advice.set.duties[i].speed),
-      @flow_text(duty.flow),
+      @flow_text(duty.flow, pump.min_flow),
       duty.efficiency.to_fixed(1),
       @power_text(duty.power),
     ]
@@ -168,7 +168,9 @@ fn Report.plan_rows(self, demand: F64, advice: Advice) -> List<List<Text>> {
 
 fn Report.unmet_lines(self) -> Text {
   reason = if @stages.last() is some(top) {
-    "the allowed combinations reach only {@tick_text(top.stage.last_tick)} m³/h"
+    met = @answers.filter(answer => answer.advice is not none).map(answer => answer.demand)
+    reach = no_less_than(@tick_text(top.stage.last_tick), met.max() else 0.0)
+    "the allowed combinations reach only {reach} m³/h"
   } else {
     "no allowed combination can run"
   }
@@ -187,7 +189,15 @@ fn span(from: Str, to: Str) -> Text {
 
 fn Report.tick_text(self, tick: Int) -> Text { @scale.flow(tick).to_fixed(@scale.places()) }
 
-fn Report.flow_text(self, flow: F64) -> Text { flow.to_fixed(max(@scale.places(), 1)) }
+fn Report.flow_text(self, flow: F64, least: F64) -> Text {
+  no_less_than(flow.to_fixed(max(@scale.places(), 1)), least)
+}
+
+// A figure that reaches `least` mustn't seem to fall short of it once it's rounded.
+fn no_less_than(rounded: Str, least: F64) -> Text {
+  shown = rounded.to_float() else panic("it's a number")
+  if shown < least { "{least}" } else { rounded }
+}
 
 fn Report.power_text(self, power: F64) -> Text {
   peak = @stages.last()?.stage.last.power else 0.0
