@@ -3,11 +3,13 @@
 ## Open questions about the spec
 - **Is more than the demand acceptable?** Fixed-speed pumps can't hit a flow exactly, and no pump
   can go under its minimum. We take a demand as "at least this much, continuously", and compare
-  kilowatts. Throttling, bypassing and cycling on and off aren't considered.
+  kilowatts. Throttling, bypassing and cycling on and off aren't considered. There's no limit on
+  the excess, and only a demand's row shows it: a stage "from 0.1" may deliver 240 at the least.
 - **Must a standby pump be able to replace a running one?** We only count them: any pumps in
   service will do, however small. So the table's top flow isn't the station's firm capacity.
 - **Does the minimum flow fall with speed?** We hold it at the stated figure at every speed.
-- **How close is a tie?** We say within 0.01% of the least power.
+- **How close is a tie?** We say within 0.01% of the least power. The search is only tested to
+  0.05%, and datasheets are far rougher, so a pump may be added for a saving that isn't real.
 - **How finely can a drive's speed be set?** We assume as finely as we print. That's a hundredth of
   a percent, but more places where no hundredth is found that's safe. Plans keep no margin from a
   limit, so a drive with coarser steps could take a pump just past one.
@@ -35,4 +37,7 @@
   its limits and its curves, the demand met, and the flow and power within 0.5% of the plan's.
   Rules 1 and 4 are about these speeds. The other printed figures, and rule 5, are about the plan
   before it's rounded.
+- A printed flow is never rounded to below its demand or its pump's minimum, which is printed in its
+  place. The reach given for an unmet demand is the table's top flow, or the largest demand that's
+  met if that's more.
 - Demands are answered in the file's order. A demand of 0 runs no pumps.

@@ -75,7 +75,8 @@ never extended past their ends. The liquid is water. Every wiggle in a curve is 
 noisy readings make for many narrow stages.
 
 Every combination is tried, so the time doubles with each pump. Five adjustable pumps take under a
-second, and twelve take up to about a minute.
+second, and twelve take a minute or two. Equal pumps take several times as long, since they tie. So
+do curves with many points: five pumps with a hundred points each take 10 to 20 seconds.
 
 ## What's proved, checked and tested
 The search for a combination's speeds isn't proved. Each plan that it finds is checked as the
@@ -113,12 +114,13 @@ plan's own speeds are printed in full. The check shares the reading of the curve
 **Only tested:**
 - That the search finds each combination's cheapest speeds and its whole range of flows, and so the
   true capacity. It's compared with a separate model on generated stations of up to four pumps,
-  where no setting of the pumps may beat it by 0.05%.
+  where no setting of the pumps may beat it by 0.05%. On pairs of pumps with many noisy readings,
+  neither another share of the flow nor a higher flow may beat it by that much.
 - That the check refuses a wrong plan, the reading of the curves, and where the station settles.
 - That the table agrees with the demands, and which of two tied combinations of one size wins.
-- Reading the file, and turning the report into text. The tests read the printed text back, and set
-  the model to every speed in it.
+- Reading the file, the size of the table's step, the exit code, and turning the report into text.
+  The tests read the printed text back, and set the model to every speed in it.
 
-The search samples the curves, so it can miss a narrow dip in power or a narrow range of flows. Of
-35,000 random stations with extreme curves, 7 had a table that disagreed with a demand's answer,
-all with an efficiency that falls to almost nothing. None of 4,000 with realistic curves did.
+The search samples the curves, more finely where they bend or have close points. It can still miss a
+narrow range of flows, or a dip in power that's narrower than about a thousandth of the flow. A
+demand may then get a dearer plan or none, and the table may disagree with it.
