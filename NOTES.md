@@ -1,18 +1,7 @@
 # Notes
 
 ## Open questions about the spec
-- **Is more than the demand acceptable?** Fixed-speed pumps can't hit a flow exactly, and no pump
-  can go under its minimum. We take a demand as "at least this much, continuously", and compare
-  kilowatts. Throttling, bypassing and cycling on and off aren't considered. There's no limit on
-  the excess, and only a demand's row shows it: a stage "from 0.1" may deliver 240 at the least.
-- **Must a standby pump be able to replace a running one?** We only count them: any pumps in
-  service will do, however small. So the table's top flow isn't the station's firm capacity.
-- **Does the minimum flow fall with speed?** We hold it at the stated figure at every speed.
-- **How close is a tie?** We say within 0.01% of the least power. The search is only tested to
-  0.05%, and datasheets are far rougher, so a pump may be added for a saving that isn't real.
-- **How finely can a drive's speed be set?** We assume as finely as we print. That's a hundredth of
-  a percent, but more places where no hundredth is found that's safe. Plans keep no margin from a
-  limit, so a drive with coarser steps could take a pump just past one.
+None.
 
 ## Rules that must always hold
 1. No pump is told to run below its minimum flow or outside its speed range.
@@ -22,8 +11,20 @@
 5. No other choice would use less electricity, and a tie goes to fewer pumps.
 6. I'm told of every demand that can't be met, and of none that can.
 7. The staging table has no gaps, and agrees with the answer for each demand.
+8. A flow that's called firm can be delivered, within every pump's limits, whichever pumps I lose,
+   up to my standby count. A pump that's out of service never helps, and never counts as one of
+   those lost.
+9. I'm told of every met demand that isn't firm, and of none that is.
+10. What a stage delivers is never shown as less than its "From" and "Up to" flows, each at its own
+    end of the stage.
 
 ## Other rules
+- A demand means "at least this much, continuously", and plans are compared in kW. There's no limit
+  on the excess. Throttling, bypassing and cycling on and off aren't considered.
+- A minimum flow is the same at every speed.
+- A tie is within 0.01% of the least power.
+- Speeds are set as finely as they're printed, and plans keep no margin from a limit.
+- Standby is a count, and chooses no particular pump.
 - Pump names must differ by more than case or surrounding spaces.
 - A pump that's out of service still needs valid data.
 - Every number in the file is 0, or from 0.000001 to 1,000,000,000. The lift can't be negative.
@@ -41,3 +42,16 @@
   place. The reach given for an unmet demand is the table's top flow, or the largest demand that's
   met if that's more.
 - Demands are answered in the file's order. A demand of 0 runs no pumps.
+- A stage's "Delivered" is for its two ends, each written as it would be for a demand of that flow,
+  or one figure if both read the same.
+- A *loss* is as many pumps in service as the standby count, running or not, failing together. After
+  one, any of the other pumps in service may run, none need stay off, and every other limit applies.
+  A flow is *firm* if it can still be met after every possible loss. A demand of 0 is firm.
+- The firm capacity is the highest of the table's steps that's firm, or 0 if none is, written as the
+  table writes it. If a firm demand is larger, the largest is printed in its place.
+- It names the pumps of the loss that leaves the fewest of the table's steps, in the file's order.
+  Among losses that leave equally many, it's the one whose first pump is earliest in the file, then
+  whose second is, and so on.
+- Demands that are met but not firm are listed on the next line, if there are any, in the file's
+  order and as the Demands table writes them. They still count as met, for the exit code too.
+- With a standby of 0, or a table with no stages, neither of those two lines is printed.
