@@ -9,16 +9,16 @@ least electricity.
 ```
 Staging table, with 1 pump on standby
 
-Stage   From  Up to           Power  Pumps and their speeds
-        m³/h   m³/h              kW  %
-    1    0.1   92.8   4.00 to 10.41  Jockey 76.22 to 92.50
-    2   92.9  199.5  10.41 to 20.97  North 74.85 to 87.69
-    3  199.6  203.0           20.97  South 100.00
-    4  203.1  234.2  21.42 to 25.95  North 88.23 to 93.21
-    5  234.3  290.0  25.96 to 33.14  Jockey 80.99 to 98.40, South 100.00
-    6  290.1  411.8  33.15 to 51.84  North 79.62 to 100.00, South 100.00
-    7  411.9  466.1  52.45 to 63.18  Jockey 90.70 to 100.00, North 92.93 to 100.00, South 100.00
-    8  466.2  491.6  63.69 to 69.05  North 94.22 to 99.99, South 100.00, East 100.00
+Stage   From  Up to       Delivered           Power  Pumps and their speeds
+        m³/h   m³/h            m³/h              kW  %
+    1    0.1   92.8    25.0 to 92.8   4.00 to 10.41  Jockey 76.22 to 92.50
+    2   92.9  199.5   92.9 to 199.5  10.41 to 20.97  North 74.85 to 87.69
+    3  199.6  203.0           203.1           20.97  South 100.00
+    4  203.1  234.2  203.1 to 234.2  21.42 to 25.95  North 88.23 to 93.21
+    5  234.3  290.0  234.3 to 290.0  25.96 to 33.14  Jockey 80.99 to 98.40, South 100.00
+    6  290.1  411.8  290.1 to 411.8  33.15 to 51.84  North 79.62 to 100.00, South 100.00
+    7  411.9  466.1  411.9 to 466.1  52.45 to 63.18  Jockey 90.70 to 100.00, North 92.93 to 100.00, South 100.00
+    8  466.2  491.6  466.2 to 491.6  63.69 to 69.05  North 94.22 to 99.99, South 100.00, East 100.00
 
 Demands
 
@@ -40,9 +40,10 @@ Demands that can't be met
 520 m³/h: the allowed combinations reach only 491.6 m³/h
 ```
 
-The station switches over after each "Up to" flow. Powers and speeds are given for a stage's two
-ends, and needn't change evenly between them, so list a flow as a demand to get its speeds.
-"Delivered" is above the demand when the pumps can't go that low, or when more takes less power.
+The station switches over after each "Up to" flow. What's delivered, the power and the speeds are
+given for a stage's two ends, and needn't change evenly between them, so list a flow as a demand to
+get its speeds. In both tables, "Delivered" is above the flow that's asked for when the pumps can't
+go that low, or when more takes less power.
 
 Set the speeds just as they're printed. One has more than two decimal places when no hundredth was
 found that's safe and close enough, which is mostly at the very end of a stage. The other figures

@@ -19,11 +19,11 @@ const station = `
 const staging_table = """
   Staging table, with 0 pumps on standby
 
-  Stage   From  Up to           Power  Pumps and their speeds
-          m³/h   m³/h              kW  %
-      1    0.1   99.9   2.72 to 13.61  B 85.06 to 99.99
-      2  100.0  100.0           13.62  A 100.00
-      3  100.1  200.0  16.34 to 27.24  A 100.00, B 85.06 to 100.00
+  Stage   From  Up to       Delivered           Power  Pumps and their speeds
+          m³/h   m³/h            m³/h              kW  %
+      1    0.1   99.9    20.0 to 99.9   2.72 to 13.61  B 85.06 to 99.99
+      2  100.0  100.0           100.0           13.62  A 100.00
+      3  100.1  200.0  120.0 to 200.0  16.34 to 27.24  A 100.00, B 85.06 to 100.00
 
   """
 

@@ -90,8 +90,8 @@ fn Report.staging_table(self) -> Text {
   }
 
   var rows: List<List<Text>> = [
-    ["Stage", "From", "Up to", "Power", "Pumps and their speeds"],
-    ["", "m³/h", "m³/h", "kW", "%"],
+    ["Stage", "From", "Up to", "Delivered", "Power", "Pumps and their speeds"],
+    ["", "m³/h", "m³/h", "m³/h", "kW", "%"],
   ]
   for at, row in @stages {
     stage = row.stage
@@ -99,12 +99,16 @@ fn Report.staging_table(self) -> Text {
       "{at + 1}",
       @tick_text(stage.first_tick),
       @tick_text(stage.last_tick),
+      span(
+        @flow_text(stage.first.flow, @scale.flow(stage.first_tick)),
+        @flow_text(stage.last.flow, @scale.flow(stage.last_tick)),
+      ),
       span(@power_text(stage.first.power), @power_text(stage.last.power)),
       @speed_spans(row.first_set, row.last_set),
     ])
   }
 
-  unicode.format_table(rows, [:right, :right, :right, :right, :left])
+  unicode.format_table(rows, [:right, :right, :right, :right, :right, :left])
 }
 
 fn Report.speed_spans(self, first: Plan, last: Plan) -> Text {

@@ -11,8 +11,8 @@ test speed_text {
 
 // The tests below read the printed text as an operator would, and set the model to what it says.
 
-// A flow that's promised, the pumps and speeds for it, and the power that's stated.
-data Instruction { flow: F64, speeds: List<(Int, F64)>, power: Text }
+// A flow that's promised, the pumps and speeds for it, and the delivery and power that are stated.
+data Instruction { flow: F64, speeds: List<(Int, F64)>, delivered: Text, power: Text }
 
 data Printout { stages: List<(Instruction, Instruction)>, met: List<Instruction>, unmet: List<F64> }
 
@@ -33,9 +33,16 @@ fn position_of(station: Station, name: Str) -> Int {
 
 fn read_stage(station: Station, words: [Str]) -> (Instruction, Instruction) {
   var at = 3
+  flows = read_span(words, edit at)
   powers = read_span(words, edit at)
-  var first = Instruction { flow: number(words[1]), speeds: [], power: powers.0 }
-  var last = Instruction { flow: number(words[2]), speeds: [], power: powers.1 }
+  var first = Instruction {
+    flow: number(words[1]),
+    speeds: [],
+    delivered: flows.0,
+    power: powers.0,
+  }
+
+  var last = Instruction { flow: number(words[2]), speeds: [], delivered: flows.1, power: powers.1 }
   while at < words.size {
     pump = position_of(station, words[at])
     at += 1
@@ -58,7 +65,7 @@ fn read_printout(station: Station, text: Str) -> Printout {
       printout.unmet.push(number(words[0]))
     } else {
       if words.first()?.to_float() is some(flow) {
-        printout.met.push(Instruction { flow, speeds: [], power: words[3] })
+        printout.met.push(Instruction { flow, speeds: [], delivered: words[1], power: words[3] })
       }
 
       at = words.find_where(word => station.pumps.any(pump => pump.name == word)) else continue
@@ -80,8 +87,14 @@ fn expect_safe_and_enough(station: Station, told: Instruction) {
 
   (flow, power) = model.run(station, told.speeds, 1e-7) else panic("{told} breaks a limit")
   expect flow >= told.flow * (1.0 - 1e-7)
-  half_a_digit = 0.5 / (10.0).powi((told.power.cut('.').1 else "").size)
-  expect (power - number(told.power)).abs() <= 0.005 * power + half_a_digit
+  expect number(told.delivered) >= told.flow
+  expect_as_stated(flow, told.delivered)
+  expect_as_stated(power, told.power)
+}
+
+fn expect_as_stated(actual: F64, stated: Str) {
+  half_a_digit = 0.5 / (10.0).powi((stated.cut('.').1 else "").size)
+  expect (actual - number(stated)).abs() <= 0.005 * actual + half_a_digit
 }
 
 fn expect_a_true_report(station: Station, demands: [F64], report: Report) {
@@ -158,4 +171,16 @@ test "no printed flow is under what it has to reach" (drawn: DrawnStation, parts
     expect number(words[at + 2]) >= station.pumps[position_of(station, words[at])].min_flow
     if at > 0 { expect number(words[1]) >= number(words[0]) }
   }
+}
+
+test "each end of a stage delivers what a demand of that flow does" (drawn: DrawnStation) {
+  set_time_limit(120s)
+  station = drawn.station()
+  var ends = List<Instruction>()
+  for (first, last) in read_printout(station, Report(station, [], 2).text()).stages {
+    ends += [first, last]
+  }
+
+  met = read_printout(station, Report(station, ends.map(told => told.flow), 2).text()).met
+  expect met.map(told => told.delivered) == ends.map(told => told.delivered)
 }
