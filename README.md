@@ -20,6 +20,9 @@ Stage   From  Up to       Delivered           Power  Pumps and their speeds
     7  411.9  466.1  411.9 to 466.1  52.45 to 63.18  Jockey 90.70 to 100.00, North 92.93 to 100.00, South 100.00
     8  466.2  491.6  466.2 to 491.6  63.69 to 69.05  North 94.22 to 99.99, South 100.00, East 100.00
 
+Firm capacity: 401.7 m³/h, without North
+Demands that are met but not firm: 420 m³/h
+
 Demands
 
 Demand  Delivered   Head  Power  Pump     Speed   Flow  Efficiency  Power
@@ -44,6 +47,13 @@ The station switches over after each "Up to" flow. What's delivered, the power a
 given for a stage's two ends, and needn't change evenly between them, so list a flow as a demand to
 get its speeds. In both tables, "Delivered" is above the flow that's asked for when the pumps can't
 go that low, or when more takes less power.
+
+The standby is only a count, so the pumps that are left off may be too small to stand in. A flow is
+*firm* if it can still be met whichever pumps in service fail together, up to that count, with all
+the others free to run. "Firm capacity" is the highest step of the table that's firm, or a firm
+demand if that's more, and it names the loss that leaves the fewest steps. A demand that isn't firm
+is still met. With no standby, or no stages, neither line is printed. To get the speeds for after a
+loss, mark those pumps out of service and set `standby` to 0.
 
 Set the speeds just as they're printed. One has more than two decimal places when no hundredth was
 found that's safe and close enough, which is mostly at the very end of a stage. The other figures

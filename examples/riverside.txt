@@ -11,6 +11,9 @@ Stage   From  Up to       Delivered           Power  Pumps and their speeds
     7  411.9  466.1  411.9 to 466.1  52.45 to 63.18  Jockey 90.70 to 100.00, North 92.93 to 100.00, South 100.00
     8  466.2  491.6  466.2 to 491.6  63.69 to 69.05  North 94.22 to 99.99, South 100.00, East 100.00
 
+Firm capacity: 401.7 m³/h, without North
+Demands that are met but not firm: 420 m³/h
+
 Demands
 
 Demand  Delivered   Head  Power  Pump     Speed   Flow  Efficiency  Power

@@ -101,3 +101,211 @@ test "a missing or wrong file exits with 2, and prints no table" with scenarios 
     expect run_command("").exit_code == 2
   })
 }
+
+// The example's pumps and a weak one, without their names. test/run.sh has the example itself.
+const jockey = `
+  "min_flow": 25, "speed": {"min": 60, "max": 100},
+  "head": [[0, 50], [30, 48.5], [60, 44], [90, 36.5], [120, 26]],
+  "efficiency": [[0, 0], [30, 45], [60, 67], [90, 71], [120, 58]]
+  `
+
+const north = `
+  "min_flow": 70, "speed": {"min": 65, "max": 100},
+  "head": [[0, 56], [75, 54], [150, 48.5], [225, 39.5], [300, 26.5]],
+  "efficiency": [[0, 0], [75, 51], [150, 74], [225, 78], [300, 63]]
+  `
+
+const south = `
+  "min_flow": 60,
+  "head": [[0, 48], [60, 46.5], [120, 42], [180, 34], [240, 23]],
+  "efficiency": [[0, 0], [60, 52], [120, 76], [180, 82], [240, 68]]
+  `
+
+const east = `
+  "min_flow": 50,
+  "head": [[0, 52], [50, 50], [100, 44], [150, 34], [180, 26]],
+  "efficiency": [[0, 0], [50, 50], [100, 71], [150, 72], [180, 62]]
+  `
+
+const west = `
+  "out_of_service": true, "min_flow": 90,
+  "head": [[0, 58], [150, 53], [300, 38], [380, 25]],
+  "efficiency": [[0, 0], [150, 68], [300, 83], [380, 70]]
+  `
+
+const weak = `
+  "min_flow": 20,
+  "head": [[0, 26], [100, 18]],
+  "efficiency": [[0, 0], [50, 60], [100, 55]]
+  `
+
+fn station_json(
+  pumps: [(Str, Str)],
+  standby: Int,
+  demands: [F64],
+  lift: Int = 28,
+  friction: Str = "[[200, 2.1], [400, 7.8], [600, 16.9]]",
+) -> Text {
+  entries = pumps.map(((name, fields)) => "\{\"name\": \"{name}\", {fields}}")
+  """
+    \{"lift": {lift}, "friction": {friction}, "standby": {standby}, "demands": {demands},
+     "pumps": [{entries.join(", ")}]}
+    """
+}
+
+test "a stage from 0.1 shows that it delivers far more" with scenarios {
+  input = station_json(
+    [("Jockey", jockey), ("North", north)],
+    standby: 0,
+    demands: [20.0],
+    lift: 0,
+    friction: "[[400, 35]]",
+  )
+  stdout = """
+    Staging table, with 0 pumps on standby
+
+    Stage  From  Up to       Delivered           Power  Pumps and their speeds
+           m³/h   m³/h            m³/h              kW  %
+        1   0.1  379.4  240.4 to 379.4  12.00 to 46.70  Jockey 60.00 to 100.00, North 65.00 to 99.99
+
+    Demands
+
+    Demand  Delivered   Head  Power  Pump    Speed   Flow  Efficiency  Power
+      m³/h       m³/h      m     kW              %   m³/h           %     kW
+        20      240.4  12.64  12.00  Jockey  60.00   56.8        70.6   2.77
+                                     North   65.00  183.6        68.4   9.24
+
+    """
+  with_tool(() => {
+    expect run_command("-", input: input) == CommandResult { stdout }
+  })
+}
+
+test "equal pumps are firm to the top of the table, and the first is named" with scenarios {
+  input = station_json([("A", south), ("B", south), ("C", south)], standby: 1, demands: [300.0])
+  stdout = """
+    Staging table, with 1 pump on standby
+
+    Stage   From  Up to  Delivered  Power  Pumps and their speeds
+            m³/h   m³/h       m³/h     kW  %
+        1    0.1  203.0      203.1  20.97  A 100.00
+        2  203.1  356.7      356.8  40.60  A 100.00, B 100.00
+
+    Firm capacity: 356.7 m³/h, without A
+
+    Demands
+
+    Demand  Delivered   Head  Power  Pump   Speed   Flow  Efficiency  Power
+      m³/h       m³/h      m     kW             %   m³/h           %     kW
+       300      356.8  34.25  40.60  A     100.00  178.4        82.0  20.30
+                                     B     100.00  178.4        82.0  20.30
+
+    """
+  with_tool(() => {
+    expect run_command("-", input: input) == CommandResult { stdout }
+  })
+}
+
+test "a standby of 2 names two pumps, and never the broken one" with scenarios {
+  input = station_json(
+    [("West", west), ("East", east), ("South", south), ("Spare", east), ("Main", south)],
+    standby: 2,
+    demands: [350.0, 100.0, 300.0],
+  )
+  stdout = """
+    Staging table, with 2 pumps on standby
+
+    Stage   From  Up to  Delivered  Power  Pumps and their speeds
+            m³/h   m³/h       m³/h     kW  %
+        1    0.1  167.7      167.8  19.92  East 100.00
+        2  167.8  203.0      203.1  20.97  South 100.00
+        3  203.1  310.2      310.3  38.71  East 100.00, Spare 100.00
+        4  310.3  335.0      335.0  39.70  East 100.00, South 100.00
+        5  335.1  356.7      356.8  40.60  South 100.00, Main 100.00
+
+    Firm capacity: 310.2 m³/h, without South, Main
+    Demands that are met but not firm: 350 m³/h
+
+    Demands
+
+    Demand  Delivered   Head  Power  Pump    Speed   Flow  Efficiency  Power
+      m³/h       m³/h      m     kW              %   m³/h           %     kW
+       350      356.8  34.25  40.60  South  100.00  178.4        82.0  20.30
+                                     Main   100.00  178.4        82.0  20.30
+       100      167.8  29.48  19.92  East   100.00  167.8        67.6  19.92
+       300      310.3  32.77  38.71  East   100.00  155.1        71.6  19.35
+                                     Spare  100.00  155.1        71.6  19.35
+
+    """
+  with_tool(() => {
+    expect run_command("-", input: input) == CommandResult { stdout }
+  })
+}
+
+test "a standby that can't make the lift covers nothing" with scenarios {
+  input = station_json([("Old", weak), ("South", south)], standby: 1, demands: [0.0, 150.0])
+  stdout = """
+    Staging table, with 1 pump on standby
+
+    Stage  From  Up to  Delivered  Power  Pumps and their speeds
+           m³/h   m³/h       m³/h     kW  %
+        1   0.1  203.0      203.1  20.97  South 100.00
+
+    Firm capacity: 0.0 m³/h, without South
+    Demands that are met but not firm: 150 m³/h
+
+    Demands
+
+    Demand  Delivered   Head  Power  Pump     Speed   Flow  Efficiency  Power
+      m³/h       m³/h      m     kW               %   m³/h           %     kW
+         0        0.0  28.00   0.00  (none)
+       150      203.1  30.16  20.97  South   100.00  203.1        79.6  20.97
+
+    """
+  with_tool(() => {
+    expect run_command("-", input: input) == CommandResult { stdout }
+  })
+}
+
+test "demands between two steps are told apart as firm or not" with scenarios {
+  input = station_json([("East", east), ("South", south)], standby: 1, demands: [167.75, 167.8])
+  stdout = """
+    Staging table, with 1 pump on standby
+
+    Stage   From  Up to  Delivered  Power  Pumps and their speeds
+            m³/h   m³/h       m³/h     kW  %
+        1    0.1  167.7      167.8  19.92  East 100.00
+        2  167.8  203.0      203.1  20.97  South 100.00
+
+    Firm capacity: 167.75 m³/h, without South
+    Demands that are met but not firm: 167.8 m³/h
+
+    Demands
+
+    Demand  Delivered   Head  Power  Pump    Speed   Flow  Efficiency  Power
+      m³/h       m³/h      m     kW              %   m³/h           %     kW
+    167.75      167.8  29.48  19.92  East   100.00  167.8        67.6  19.92
+     167.8      203.1  30.16  20.97  South  100.00  203.1        79.6  20.97
+
+    """
+  with_tool(() => {
+    expect run_command("-", input: input) == CommandResult { stdout }
+  })
+}
+
+test "a table with no stages has no firm capacity" with scenarios {
+  input = station_json([("South", south), ("East", east)], standby: 1, demands: [50.0], lift: 60)
+  stdout = """
+    Staging table, with 1 pump on standby
+
+    No allowed combination of pumps can run on this main.
+
+    Demands that can't be met
+
+    50 m³/h: no allowed combination can run
+
+    """
+  with_tool(() => {
+    expect run_command("-", input: input) == CommandResult { exit_code: 1, stdout }
+  })
+}

@@ -1,5 +1,6 @@
 // Lays out the answers for the operator.
 import unicode
+import ./firm { Cover }
 import ./plan { Plan }
 import ./planner { Planner }
 import ./safety
@@ -18,7 +19,13 @@ data StageRow { stage: Stage, first_set: Plan, last_set: Plan }
 
 data Answer { demand: F64, advice: Advice? }
 
-pub type Report { station: Station, scale: Scale, stages: List<StageRow>, answers: List<Answer> }
+pub type Report {
+  station: Station,
+  scale: Scale,
+  stages: List<StageRow>,
+  answers: List<Answer>,
+  cover: Cover,
+}
   // Every speed that's printed comes from one of these.
   claim every row in @stages {
     is_safe_to_set(@station, @scale.flow(row.stage.first_tick), row.first_set, row.stage.first)
@@ -53,12 +60,10 @@ pub fn Report.new(station: Station, demands: [F64], table_digits: Int = digits) 
 
   planner = Planner(station)
   scale = Scale(planner.capacity(), table_digits)
-  Report {
-    station,
-    scale,
-    stages: staging.stages(planner, scale).map(stage => row_for(station, scale, stage)),
-    answers: demands.map(demand => answer_for(planner, demand)),
-  }
+  stages = staging.stages(planner, scale).map(stage => row_for(station, scale, stage))
+  answers = demands.map(demand => answer_for(planner, demand))
+  cover = firm.cover(planner, scale, stages.last()?.stage.last_tick else 0, met_demands(answers))
+  Report { station, scale, stages, answers, cover }
 }
 
 fn row_for(station: Station, scale: Scale, stage: Stage) -> StageRow {
@@ -74,11 +79,16 @@ fn answer_for(planner: Planner, demand: F64) -> Answer {
   Answer { demand, advice: Advice { plan, set: setting.rounded(planner.station, demand, plan) } }
 }
 
+fn met_demands(answers: [Answer]) -> List<F64> {
+  answers.filter(answer => answer.advice is not none).map(answer => answer.demand)
+}
+
 pub fn Report.has_unmet_demand(self) -> Bool { @answers.any(answer => answer.advice is none) }
 
 pub fn Report.text(self) -> Text {
   var text = "Staging table, with {@station.standby.with_noun("pump", "pumps")} on standby\n\n"
   text += @staging_table()
+  if @station.standby > 0 and not @stages.is_empty() { text += "\n{@firm_lines()}" }
   if @answers.any(answer => answer.advice is not none) { text += "\nDemands\n\n{@demand_table()}" }
   if @has_unmet_demand() { text += "\nDemands that can't be met\n\n{@unmet_lines()}" }
   text
@@ -120,6 +130,20 @@ fn Report.speed_spans(self, first: Plan, last: Plan) -> Text {
   }
 
   parts.join(", ")
+}
+
+fn Report.firm_lines(self) -> Text {
+  firm_demands = @cover.verdicts.filter(each => each.is_firm).map(each => each.demand)
+  capacity = no_less_than(@tick_text(@cover.last_tick), firm_demands.max() else 0.0)
+  names = @cover.worst_loss.map(at => @station.pumps[at].name)
+  var text = "Firm capacity: {capacity} m³/h, without {names.join(", ")}\n"
+
+  at_risk = @cover.verdicts.filter(each => not each.is_firm).map(each => "{each.demand}")
+  if not at_risk.is_empty() {
+    text += "Demands that are met but not firm: {at_risk.join(", ")} m³/h\n"
+  }
+
+  text
 }
 
 fn Report.demand_table(self) -> Text {
@@ -172,8 +196,7 @@ fn Report.plan_rows(self, demand: F64, advice: Advice) -> List<List<Text>> {
 
 fn Report.unmet_lines(self) -> Text {
   reason = if @stages.last() is some(top) {
-    met = @answers.filter(answer => answer.advice is not none).map(answer => answer.demand)
-    reach = no_less_than(@tick_text(top.stage.last_tick), met.max() else 0.0)
+    reach = no_less_than(@tick_text(top.stage.last_tick), met_demands(@answers).max() else 0.0)
     "the allowed combinations reach only {reach} m³/h"
   } else {
     "no allowed combination can run"

@@ -1,6 +1,8 @@
 import ./model
 import ./pump { Pump }
-import ./samples { DrawnStation, adjustable_pump, is_near, level_station, tight_station }
+import ./samples {
+  DrawnStation, adjustable_pump, curved_pump, fixed_pump, is_near, level_station, tight_station,
+}
 
 test speed_text {
   62.5        => "62.50"
@@ -183,4 +185,23 @@ test "each end of a stage delivers what a demand of that flow does" (drawn: Draw
 
   met = read_printout(station, Report(station, ends.map(told => told.flow), 2).text()).met
   expect met.map(told => told.delivered) == ends.map(told => told.delivered)
+}
+
+fn firm_lines_for(station: Station, demands: [F64], table_digits: Int) -> List<Text> {
+  text = Report(station, demands, table_digits).text()
+  text.lines().filter(line => line.lower_ascii().contains("firm")).map(line => "{line}")
+}
+
+test "the largest firm demand stands in for the step, and only met demands are listed" {
+  station = level_station([curved_pump("A", 100.5), curved_pump("B", 200.5)], 1)
+  expect firm_lines_for(station, [], 3) == ["Firm capacity: 100 m³/h, without B"]
+  expect firm_lines_for(station, [150.0, 100.4, 300.0, 100.6, 0.0, 100.2, 150.0], 3) == [
+    "Firm capacity: 100.4 m³/h, without B",
+    "Demands that are met but not firm: 150, 100.6, 150 m³/h",
+  ]
+}
+
+test "a firm demand that's on the step is written as the table writes it" {
+  station = level_station([fixed_pump("A"), fixed_pump("B")], 1)
+  expect firm_lines_for(station, [100.0], 4) == ["Firm capacity: 100.0 m³/h, without A"]
 }
