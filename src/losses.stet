@@ -18,17 +18,63 @@ spec fn is_pick(pumps: [Pump], from: Int, picked: [Int]) -> Bool {
 }
 
 // Every loss, in order of its first pump, then of its second, and so on.
-pub fn all(station: Station) -> List<List<Int>> { picks(station.pumps, 0, station.standby) }
+pub fn all(station: Station) -> List<List<Int>> {
+  claim every lost in result { is_loss(station, lost) }
+  claim every lost: List<Int> {
+    if is_loss(station, lost) { result.has(lost) }
+  }
+
+  picks(station.pumps, 0, station.standby)
+}
 
 fn picks(pumps: [Pump], from: Size, count: Size) -> List<List<Int>> {
   require from <= pumps.size
+  claim every picked in result { picked.size == count and is_pick(pumps, from, picked) }
+  claim every picked: List<Int> {
+    if picked.size == count and is_pick(pumps, from, picked) { result.has(picked) }
+  }
 
   if count == 0 { return [[]] }
 
   // Stopping as soon as too few are left keeps this quick when most of many pumps are on standby.
-  if pumps[from..].count(pump => not pump.is_out_of_service) < count { return [] }
+  if pumps[from..].count(pump => not pump.is_out_of_service) < count {
+    prove every picked: List<Int> {
+      if is_pick(pumps, from, picked) { picked.size < count }
+    } by {
+      pick_fits(pumps, from, picked)
+    }
+
+    return []
+  }
 
   later = picks(pumps, from + 1, count)
   if pumps[from].is_out_of_service { return later }
-  picks(pumps, from + 1, count - 1).map(rest => [Int(from)] + rest) + later
+  rests = picks(pumps, from + 1, count - 1)
+  starting_here = rests.map(rest => [Int(from)] + rest)
+
+  prove every picked: List<Int> {
+    if picked.size == count and is_pick(pumps, from, picked) {
+      starting_here.has(picked) or later.has(picked)
+    }
+  } by {
+    if picked[0] == from {
+      prove is_pick(pumps, from + 1, picked[1..])
+      prove rests.has(picked[1..])
+      prove picked == [Int(from)] + picked[1..]
+    } else {
+      prove is_pick(pumps, from + 1, picked)
+    }
+  }
+
+  starting_here + later
+}
+
+proof fn pick_fits(pumps: [Pump], from: Int, picked: [Int]) {
+  require 0 <= from <= pumps.size, is_pick(pumps, from, picked)
+  claim picked.size <= pumps[from..].count(pump => not pump.is_out_of_service)
+  decreases pumps.size - from
+
+  if picked.size > 0 {
+    pick_fits(pumps, from + 1, if picked[0] == from { picked[1..] } else { picked })
+  }
 }
