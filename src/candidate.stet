@@ -48,6 +48,9 @@ pub fn Candidate.new(station: Station, running: [Int]) -> Candidate {
 // The most that these pumps deliver together, or 0 if they can't run together at all.
 pub fn Candidate.capacity(self) -> F64 {
   claim every stop in @stops { not (stop.flow > result) }
+  claim if result > 0.0 {
+    any stop in @stops { stop.flow == result }
+  }
 
   @stops.map(stop => stop.flow).max() else 0.0
 }
@@ -55,6 +58,7 @@ pub fn Candidate.capacity(self) -> F64 {
 pub fn Candidate.cheapest(self, station: Station, demand: F64) -> Plan? {
   claim if result is some(found) { found.running == @running and found.flow >= demand }
   claim if @capacity() > 0.0 and demand <= @capacity() { result is not none }
+  claim if (any stop in @stops { stop.flow >= demand }) { result is not none }
 
   // Neither delivering the demand exactly, nor any stop that delivers enough, takes less power.
   claim power_of(result) <= power_of(checked_plan(station, @running, demand))
@@ -68,6 +72,11 @@ pub fn Candidate.cheapest(self, station: Station, demand: F64) -> Plan? {
   }
 
   best
+}
+
+// A plan that's kept delivers enough, or one is found for the demand.
+pub spec fn Candidate.has_plan(self, station: Station, demand: F64) -> Bool {
+  (any stop in @stops { stop.flow >= demand }) or @cheapest(station, demand) is not none
 }
 
 // Plans that lose are checked too, or one whose power was overstated would lose unnoticed.

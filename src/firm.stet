@@ -16,11 +16,48 @@ pub data Cover {
   verdicts: List<Verdict>,
 }
 
+// Some combination that has none of the lost pumps has a plan for the flow.
+spec fn is_met_without(lost: [Int], planner: Planner, flow: F64) -> Bool {
+  any each in planner.candidates {
+    (every at in each.running { not lost.has(at) }) and each.has_plan(planner.station, flow)
+  }
+}
+
+pub spec fn is_firm(planner: Planner, flow: F64) -> Bool {
+  every lost: List<Int> {
+    if losses.is_loss(planner.station, lost) { is_met_without(lost, planner, flow) }
+  }
+}
+
 // The table ends at `top_tick`.
 pub fn cover(planner: Planner, scale: Scale, top_tick: Int, demands: [F64]) -> Cover {
+  require top_tick >= 0
+
+  // Every tick is firm up to the last. The worst loss can't meet the next, if the table has one.
+  claim 0 <= result.last_tick <= top_tick
+  claim every tick in 1..=result.last_tick { is_firm(planner, scale.flow(tick)) }
+  claim losses.is_loss(planner.station, result.worst_loss)
+  claim if result.last_tick < top_tick {
+    not is_met_without(result.worst_loss, planner, scale.flow(result.last_tick + 1))
+  }
+
+  claim result.verdicts.size == demands.size and every i, verdict in result.verdicts {
+    identical(verdict.demand, demands[i]) and verdict.is_firm == is_firm(planner, demands[i])
+  }
+
   outages = losses.all(planner.station).map(lost => Outage(planner, lost))
   var last_tick = top_tick, worst = 0
   for at, outage in outages {
+    invariant 0 <= last_tick <= top_tick
+    invariant every done in outages[..at] {
+      every tick in 1..=last_tick { is_met_without(done.lost, planner, scale.flow(tick)) }
+    }
+
+    invariant if last_tick < top_tick {
+      0 <= worst < at
+        and not is_met_without(outages[worst].lost, planner, scale.flow(last_tick + 1))
+    }
+
     ticks = outage.ticks_left(planner, scale, last_tick)
     if ticks < last_tick {
       last_tick = ticks
@@ -41,9 +78,19 @@ pub fn cover(planner: Planner, scale: Scale, top_tick: Int, demands: [F64]) -> C
 // The station after a loss, and the most that it then delivers.
 type Outage { lost: List<Int>, capacity: F64 }
 
+// A combination that's left has that capacity, unless it's 0.
+spec fn is_reached(capacity: F64, lost: [Int], planner: Planner) -> Bool {
+  capacity == 0.0
+    or any each in planner.candidates { survives(each, lost) and each.capacity() == capacity }
+}
+
 fn Outage.new(planner: Planner, lost: [Int]) -> Outage {
+  claim result.lost == lost and is_reached(result.capacity, result.lost, planner)
+
   var capacity = 0.0
   for each in planner.candidates {
+    invariant is_reached(capacity, lost, planner)
+
     if survives(each, lost) and each.capacity() > capacity { capacity = each.capacity() }
   }
 
@@ -57,6 +104,9 @@ fn survives(candidate: Candidate, lost: [Int]) -> Bool {
 // A flow above the capacity that was found may still have a plan, if only by rounding. It's tried
 // just as a demand is, or losing an idle twin could seem to leave a met demand short.
 fn Outage.meets(self, planner: Planner, flow: F64) -> Bool {
+  proved require is_reached(@capacity, @lost, planner)
+  claim result == is_met_without(@lost, planner, flow)
+
   0.0 < flow <= @capacity or planner.candidates.any(each => {
     survives(each, @lost) and each.cheapest(planner.station, flow) is not none
   })
@@ -64,6 +114,11 @@ fn Outage.meets(self, planner: Planner, flow: F64) -> Bool {
 
 // How many of the table's ticks are still met, counting no further than `most`.
 fn Outage.ticks_left(self, planner: Planner, scale: Scale, most: Int) -> Int {
+  proved require most >= 0, is_reached(@capacity, @lost, planner)
+  claim 0 <= result <= most
+  claim every tick in 1..=result { is_met_without(@lost, planner, scale.flow(tick)) }
+  claim if result < most { not is_met_without(@lost, planner, scale.flow(result + 1)) }
+
   var ticks = 0
   while ticks < most and @meets(planner, scale.flow(ticks + 1)) { ticks += 1 }
   ticks

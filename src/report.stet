@@ -58,6 +58,17 @@ pub fn Report.new(station: Station, demands: [F64], table_digits: Int = digits) 
       and identical(answer.advice?.plan, Planner(station).best(demands[i]))
   }
 
+  // Its cover is for that table, and for the demands that are met.
+  claim identical(
+    result.cover,
+    firm.cover(
+      Planner(station),
+      result.scale,
+      result.stages.last()?.stage.last_tick else 0,
+      result.answers.filter(answer => answer.advice is not none).map(answer => answer.demand),
+    ),
+  )
+
   planner = Planner(station)
   scale = Scale(planner.capacity(), table_digits)
   stages = staging.stages(planner, scale).map(stage => row_for(station, scale, stage))
