@@ -27,8 +27,14 @@ pub type Candidate {
 }
   claim every stop in @stops { stop.running == @running }
 
+// The plans that it keeps have passed the check, for this station.
+pub spec fn Candidate.is_checked(self, station: Station) -> Bool {
+  every stop in @stops { safety.is_sound(station, stop.flow, stop) }
+}
+
 pub fn Candidate.new(station: Station, running: [Int]) -> Candidate {
   claim result.running == running
+  claim result.is_checked(station)
 
   limits = limit_flows(station, running)
   var flows = copy limits
@@ -57,6 +63,10 @@ pub fn Candidate.capacity(self) -> F64 {
 
 pub fn Candidate.cheapest(self, station: Station, demand: F64) -> Plan? {
   claim if result is some(found) { found.running == @running and found.flow >= demand }
+  claim if @is_checked(station) and result is some(found) {
+    safety.is_sound(station, found.flow, found)
+  }
+
   claim if @capacity() > 0.0 and demand <= @capacity() { result is not none }
   claim if (any stop in @stops { stop.flow >= demand }) { result is not none }
 

@@ -4,7 +4,9 @@
 // them is already one of the planner's candidates, and none has to be searched again.
 import ./candidate { Candidate }
 import ./losses
+import ./plan { Plan }
 import ./planner { Planner }
+import ./safety
 import ./staging { Scale }
 
 pub data Verdict { demand: F64, is_firm: Bool }
@@ -27,6 +29,19 @@ pub spec fn is_firm(planner: Planner, flow: F64) -> Bool {
   every lost: List<Int> {
     if losses.is_loss(planner.station, lost) { is_met_without(lost, planner, flow) }
   }
+}
+
+// Whichever pumps are lost, up to the standby count, the rest can deliver a firm flow safely.
+pub proof fn a_firm_flow_is_delivered(planner: Planner, flow: F64, lost: [Int]) {
+  require is_firm(planner, flow), losses.is_within_standby(planner.station, lost)
+  claim any plan: Plan {
+    plan.flow >= flow
+      and (every at in plan.running { not lost.has(at) })
+      and safety.is_sound(planner.station, plan.flow, plan)
+      and safety.keeps_limits(planner.station, plan)
+  }
+
+  losses.part_of_a_loss(planner.station, lost)
 }
 
 // The table ends at `top_tick`.

@@ -78,3 +78,34 @@ proof fn pick_fits(pumps: [Pump], from: Int, picked: [Int]) {
     pick_fits(pumps, from + 1, if picked[0] == from { picked[1..] } else { picked })
   }
 }
+
+// Pumps in service, and no more than the standby count. A file can't ask for more than there are.
+pub spec fn is_within_standby(station: Station, lost: [Int]) -> Bool {
+  is_pick(station.pumps, 0, lost)
+    and lost.size <= station.standby <= station.pumps.count(pump => not pump.is_out_of_service)
+}
+
+// This is why failures of fewer pumps needn't be tried.
+pub proof fn part_of_a_loss(station: Station, few: [Int]) {
+  require is_within_standby(station, few)
+  claim any lost: List<Int> {
+    is_loss(station, lost) and every at in few { lost.has(at) }
+  }
+
+  whole = filled_up(station.pumps, 0, few, station.standby)
+  prove is_loss(station, whole) and every at in few { whole.has(at) }
+}
+
+// The picked pumps, and enough of the earliest others to make `count`.
+spec fn filled_up(pumps: [Pump], from: Int, picked: [Int], count: Int) -> [Int] {
+  require 0 <= from <= pumps.size, is_pick(pumps, from, picked)
+  require picked.size <= count <= pumps[from..].count(pump => not pump.is_out_of_service)
+  claim result.size == count and is_pick(pumps, from, result)
+  claim every at in picked { result.has(at) }
+  decreases pumps.size - from
+
+  if picked.size == count { return picked }
+  if pumps[from].is_out_of_service { return filled_up(pumps, from + 1, picked, count) }
+  rest = if picked.size > 0 and picked[0] == from { picked[1..] } else { picked }
+  [from] + filled_up(pumps, from + 1, rest, count - 1)
+}

@@ -7,6 +7,8 @@ import ./safety
 import ./station { Station }
 
 pub type Planner { pub readonly station: Station, pub readonly candidates: List<Candidate> }
+  claim every each in @candidates { each.is_checked(@station) }
+
   // Every combination that the operator allows is tried, and no other.
   claim every each in @candidates { combinations.is_allowed(@station, each.running) }
   claim every running: List<Int> {
