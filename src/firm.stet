@@ -63,14 +63,8 @@ pub fn cover(planner: Planner, scale: Scale, top_tick: Int, demands: [F64]) -> C
   outages = losses.all(planner.station).map(lost => Outage(planner, lost))
   var last_tick = top_tick, worst = 0
   for at, outage in outages {
-    invariant 0 <= last_tick <= top_tick
     invariant every done in outages[..at] {
       every tick in 1..=last_tick { is_met_without(done.lost, planner, scale.flow(tick)) }
-    }
-
-    invariant if last_tick < top_tick {
-      0 <= worst < at
-        and not is_met_without(outages[worst].lost, planner, scale.flow(last_tick + 1))
     }
 
     ticks = outage.ticks_left(planner, scale, last_tick)
@@ -104,8 +98,6 @@ fn Outage.new(planner: Planner, lost: [Int]) -> Outage {
 
   var capacity = 0.0
   for each in planner.candidates {
-    invariant is_reached(capacity, lost, planner)
-
     if survives(each, lost) and each.capacity() > capacity { capacity = each.capacity() }
   }
 

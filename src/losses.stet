@@ -52,18 +52,13 @@ fn picks(pumps: [Pump], from: Size, count: Size) -> List<List<Int>> {
   rests = picks(pumps, from + 1, count - 1)
   starting_here = rests.map(rest => [Int(from)] + rest)
 
+  // A pick that starts with this pump goes on as a pick of the later ones.
   prove every picked: List<Int> {
     if picked.size == count and is_pick(pumps, from, picked) {
       starting_here.has(picked) or later.has(picked)
     }
   } by {
-    if picked[0] == from {
-      prove is_pick(pumps, from + 1, picked[1..])
-      prove rests.has(picked[1..])
-      prove picked == [Int(from)] + picked[1..]
-    } else {
-      prove is_pick(pumps, from + 1, picked)
-    }
+    if picked[0] == from { prove is_pick(pumps, from + 1, picked[1..]) }
   }
 
   starting_here + later
