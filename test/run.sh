@@ -34,3 +34,6 @@ awk 'BEGIN {
 # Every demand has its row, and delivers enough. No stage names all nine pumps.
 [ "$(awk '$5 ~ /^P[0-9]$/ && NF == 9 && $2 >= $1' out | wc -l)" -eq 1000 ]
 [ "$(grep -c 'P1 .*P2 .*P3 .*P4 .*P5 .*P6 .*P7 .*P8 .*P9 ' out)" -eq 0 ]
+
+# The eight smaller pumps cover every demand.
+[ "$(grep -i firm out)" = "Firm capacity: 1070 m³/h, without P9" ]
