@@ -109,6 +109,12 @@ program runs, and the choice among those plans is proved. The proofs cover runs 
 - Every speed in the report, for a demand or for either end of a stage, belongs to a plan that
   passed the check below, with the chosen pumps, and with a flow and power within 0.5% of the chosen
   plan's.
+- Every loss is tried, and each is of as many pumps in service as the standby count.
+- A met demand is found firm exactly when every loss leaves a combination that has a plan for it.
+- Every step is firm up to the one that's found as the firm capacity. If the table has a next step,
+  the loss that's named leaves no combination with a plan for it.
+- Whichever pumps in service are lost, up to the standby count, a firm flow has a plan without them
+  that passed the check below. That plan's speeds aren't rounded.
 
 **Checked on every plan that a combination offers, even one that loses,** by code apart from the
 search. The program stops before it prints anything if this fails:
@@ -124,14 +130,18 @@ plan's own speeds are printed in full. The check shares the reading of the curve
 
 **Only tested:**
 - That the search finds each combination's cheapest speeds and its whole range of flows, and so the
-  true capacity. It's compared with a separate model on generated stations of up to four pumps,
-  where no setting of the pumps may beat it by 0.05%. On pairs of pumps with many noisy readings,
-  neither another share of the flow nor a higher flow may beat it by that much.
+  true capacity, before or after a loss. It's compared with a separate model on generated stations
+  of up to four pumps, where no setting of the pumps may beat it by 0.05%. On pairs of pumps with
+  many noisy readings, neither another share of the flow nor a higher flow may beat it by that much.
 - That the check refuses a wrong plan, the reading of the curves, and where the station settles.
 - That the table agrees with the demands, and which of two tied combinations of one size wins.
+- That no higher step is firm after one that isn't, and which of two equally bad losses is named.
+  These are compared with planning the station afresh after each loss.
 - Reading the file, the size of the table's step, the exit code, and turning the report into text.
+  That includes the "Delivered" columns, and printing a firm demand in place of the firm capacity.
   The tests read the printed text back, and set the model to every speed in it.
 
 The search samples the curves, more finely where they bend or have close points. It can still miss a
 narrow range of flows, or a dip in power that's narrower than about a thousandth of the flow. A
-demand may then get a dearer plan or none, and the table may disagree with it.
+demand may then get a dearer plan or none, or be listed as not firm, and the table may disagree with
+it.
