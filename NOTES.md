@@ -8,7 +8,8 @@ None.
 2. The standby pumps I asked for are always left off, and a broken pump doesn't count as one.
 3. A pump that I marked out of service never appears.
 4. The pumps and speeds that I'm given really deliver the demand, at one shared outlet pressure.
-5. No other choice would use less electricity, and a tie goes to fewer pumps.
+5. No other choice would use less electricity, and a tie goes to fewer pumps. This is about the
+   staging table and the Demands table. The controller gives up some power for fewer starts.
 6. I'm told of every demand that can't be met, and of none that can.
 7. The staging table has no gaps, and agrees with the answer for each demand.
 8. A flow that's called firm can be delivered, within every pump's limits, whichever pumps I lose,
@@ -17,6 +18,11 @@ None.
 9. I'm told of every met demand that isn't firm, and of none that is.
 10. What a stage delivers is never shown as less than its "From" and "Up to" flows, each at its own
     end of the stage.
+11. The controller sequence covers every flow that the staging table does. Each stage's pumps can
+    deliver every flow from its "From" to its "Up to", within their limits, with my standby pumps
+    off.
+12. Once the controller changes stage, it never moves the other way until the demand has come back
+    by more than the deadband.
 
 ## Other rules
 - A demand means "at least this much, continuously", and plans are compared in kW. There's no limit
@@ -55,3 +61,27 @@ None.
 - Demands that are met but not firm are listed on the next line, if there are any, in the file's
   order and as the Demands table writes them. They still count as met, for the exit code too.
 - With a standby of 0, or a table with no stages, neither of those two lines is printed.
+- A deadband of 0 is a bad file. Any other is rounded up to a whole number of the table's steps. It
+  only adds sections after the rest of the report, and adds none to a table with no stages.
+- A stage is *narrow* if its "Up to" is less than the deadband above its "From". The controller
+  sequence starts from the staging table, drops the narrowest stage that can be dropped, the lowest
+  among equals, and repeats with the new widths until there's none:
+  - An only stage stays.
+  - The first stage's flows go to the stage above.
+  - The last stage can be dropped only if the pumps of the stage below can meet all its flows, and
+    they then take them.
+  - If a stage's two neighbors have the same pumps, the three become one.
+  - Otherwise the stage below takes its steps, going up, for as long as its pumps can meet the step
+    and win it against the pumps of the stage above, by the usual rules for power and ties. The
+    stage above takes the rest.
+- The remaining stages are numbered afresh, and overlap. Each "Up to" but the last rises by half the
+  deadband, rounded down to a step, but never past the last step that its pumps can meet. Each
+  "From" but the first is the new "Up to" of the stage below, less the deadband.
+- A stage of the sequence runs all its pumps, by their cheapest plan for at least the flow.
+- The controller begins in stage 1 with every pump off, and takes the demands in the file's order.
+  It moves up while the demand is above its stage's "Up to", and down while it's below its "From",
+  but not below stage 1. So a demand of 0 takes it to stage 1, and runs no pumps.
+- The controller passes over a demand above the table's top flow, even one that's met, and leaves it
+  out of the starts and the averages. With no demands left, its section isn't printed.
+- A *start* is a pump that runs in a row and didn't in the row before. The averages are of unrounded
+  powers. Both are compared with the Demands table's plans for the same demands.
