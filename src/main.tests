@@ -153,6 +153,18 @@ fn station_json(
     """
 }
 
+fn with_deadband(file: Str, deadband: F64) -> Text {
+  file.replace(`"demands"`, "\"deadband\": {deadband}, \"demands\"")
+}
+
+test "a deadband of 0 is a bad file" with scenarios {
+  input = with_deadband(station_json([("South", south)], standby: 0, demands: [100.0]), 0.0)
+  with_tool(() => {
+    expect run_command("-", input: input)
+      == CommandResult { exit_code: 2, stderr: "pumpstage: -: \"deadband\": must be above 0\n" }
+  })
+}
+
 test "a stage from 0.1 shows that it delivers far more" with scenarios {
   input = station_json(
     [("Jockey", jockey), ("North", north)],

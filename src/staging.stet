@@ -33,6 +33,15 @@ pub fn Scale.flow(self, tick: Int) -> F64 {
   }
 }
 
+// The fewest ticks that come to at least `flow`.
+pub fn Scale.ticks_to_reach(self, flow: F64) -> Int {
+  // The quotient is only a guess, since it may land on the wrong side of a whole number.
+  var ticks = (flow / @flow(1)).ceil().to_int() else panic("a flow is at most 10^18 ticks")
+  while @flow(ticks - 1) >= flow { ticks -= 1 }
+  while @flow(ticks) < flow { ticks += 1 }
+  ticks
+}
+
 // A run of ticks that share a combination, with the plans at its two ends.
 pub data Stage { first_tick: Int, last_tick: Int, first: Plan, last: Plan }
 

@@ -6,6 +6,23 @@ test "a scale has the digits asked for, at any size" {
   expect Scale(54321.0, 4).flow(7) == 70.0 and Scale(54321.0, 4).places() == 0
 }
 
+test "a flow is rounded up to a whole number of ticks, at any size" {
+  expect Scale(512.36, 4).ticks_to_reach(16.02) == 161
+  expect Scale(512.36, 4).ticks_to_reach(24.7) == 247
+  expect Scale(54321.0, 4).ticks_to_reach(15.0) == 2
+  expect Scale(1e10, 4).ticks_to_reach(1e-6) == 1
+  expect Scale(1e-6, 4).flow(Scale(1e-6, 4).ticks_to_reach(1e9)) == 1e9
+}
+
+test "a flow that's written on a step stays there, and the least bit more goes up" {
+  scale = Scale(each(0.005, 5.0, 50.0, 500.0, 50000.0), 4)
+  for tick in 1..=10_000 {
+    written = scale.flow(tick).to_fixed(scale.places()).to_float() else panic("it's a number")
+    expect scale.ticks_to_reach(written) == tick
+    expect scale.ticks_to_reach(F64.from_bits(written.bits() + 1)) == tick + 1
+  }
+}
+
 fn outline(station: Station) -> List<(Int, Int, List<Int>)> {
   planner = Planner(station)
   stages(planner, Scale(planner.capacity(), 3))

@@ -7,7 +7,7 @@ import ./station { Station }
 
 // The range is far wider than any station needs, and keeps all later arithmetic finite.
 type Amount = F64 where it == 0.0 or 1e-6 <= it <= 1e9, "must be 0, or from 0.000001 to 1000000000"
-type MinFlow = Amount where it > 0.0, "must be above 0"
+type PositiveAmount = Amount where it > 0.0, "must be above 0"
 type Name = Text where is_printable(it), "can't be blank or have control characters"
 
 type Pair = (Amount, Amount)
@@ -32,7 +32,7 @@ data PumpEntry is Json {
   name: Name,
   head: HeadPoints,
   efficiency: EfficiencyPoints,
-  min_flow: MinFlow,
+  min_flow: PositiveAmount,
   speed: Speeds = Speeds { min: 100.0, max: 100.0 },
   out_of_service: Bool = false,
 }
@@ -43,6 +43,7 @@ data StationFile is Json {
   standby: Size,
   pumps: List<PumpEntry>,
   demands: List<Amount>,
+  deadband: PositiveAmount?,
 }
 
 fn is_printable(name: Str) -> Bool {
@@ -67,7 +68,7 @@ fn is_friction_curve(points: [Pair]) -> Bool {
     and every i in 1..points.size { points[i].1 >= points[i - 1].1 }
 }
 
-pub data Request { station: Station, demands: List<F64> }
+pub data Request { station: Station, demands: List<F64>, deadband: F64? = none }
 
 // What's wrong with the file, in words for the operator.
 pub data Invalid { message: Text }
@@ -100,6 +101,7 @@ pub fn parse(source: [u8]) -> Request {
     },
     // JSON can write -0.
     demands: file.demands.map(demand => demand.abs()),
+    deadband: file.deadband,
   }
 }
 

@@ -40,6 +40,16 @@ test "a number has to be in range" {
   expect complaint("120.5", "-5") == `"demands[1]": ` + reason
 }
 
+test "a deadband is optional, and has to be above 0 and in range" {
+  with_deadband = `"standby": 1, "deadband": `
+  expect parse(sample).deadband is none
+  expect parse(sample.replace(`"standby": 1`, with_deadband + "16.02")).deadband == 16.02
+  expect complaint(`"standby": 1`, with_deadband + each("0", "-0.0"))
+    == `"deadband": must be above 0`
+  expect complaint(`"standby": 1`, with_deadband + each("-1", "1e-7", "1000000001"))
+    == `"deadband": must be 0, or from 0.000001 to 1000000000`
+}
+
 test "a mistake in the JSON is located" {
   expect complaint("20,", "20 20,") == "must be JSON, but has a syntax error at line 2, column 14"
   expect complaint("out_of_service", "out_of_order").ends_with("Did you mean out_of_service?")
