@@ -1,0 +1,101 @@
+// Drops the staging table's narrow stages, and gives their flows to their neighbors.
+import ./choice
+import ./plan { Plan }
+import ./planner { Planner }
+import ./staging { Scale, Stage }
+
+// A stage without its first tick. It starts after the band below, so a list of them has no gaps,
+// and the flows of one that's removed go to the band above.
+pub data Band {
+  candidate: Int,  // A position in the planner's candidates.
+  last_tick: Int,
+  last: Plan,
+}
+
+// The pumps' cheapest plan for at least `flow`. If the search finds none, the plan for the top of
+// the band delivers enough.
+pub fn Band.plan_for(self, planner: Planner, flow: F64) -> Plan {
+  require flow <= @last.flow
+
+  planner.candidates[@candidate].cheapest(planner.station, flow) else @last
+}
+
+// The same pumps up to `tick`, or none if they can't meet it.
+pub fn Band.up_to(self, planner: Planner, scale: Scale, tick: Int) -> Band? {
+  last = try planner.candidates[@candidate].cheapest(planner.station, scale.flow(tick))
+  Band { candidate: @candidate, last_tick: tick, last }
+}
+
+// What's left of the stages once no narrow one can be dropped. The deadband is in ticks.
+pub fn without_narrow(
+  planner: Planner,
+  scale: Scale,
+  stages: [Stage],
+  deadband: Int,
+) -> List<Band> {
+  var bands = stages.map(stage => band_for(planner, stage))
+  while bands.size > 1 {
+    top = bands.size - 1
+
+    // Pumps that meet the top flow meet all those below it.
+    takeover = bands[top - 1].up_to(planner, scale, bands[top].last_tick)
+    at = narrowest(bands, if takeover is none { top } else { bands.size })
+    if width(bands, at) >= deadband { break }
+
+    if at == 0 {
+      bands.remove(at)
+    } else if at == top {
+      bands[at - 1] = takeover else panic("the last band is only chosen if it can be taken over")
+      bands.remove(at)
+    } else if bands[at - 1].candidate == bands[at + 1].candidate {
+      bands.remove_range(at - 1, at + 1)
+    } else {
+      bands[at - 1] = grown(planner, scale, bands[at - 1], bands[at].last_tick, bands[at + 1])
+      bands.remove(at)
+    }
+  }
+
+  bands
+}
+
+fn band_for(planner: Planner, stage: Stage) -> Band {
+  candidate = planner.candidates.find_where(each => each.running == stage.last.running)
+    else panic("a stage's pumps are a candidate")
+  Band { candidate, last_tick: stage.last_tick, last: stage.last }
+}
+
+// How many ticks a band's "Up to" is above its "From".
+fn width(bands: [Band], at: Int) -> Int {
+  bands[at].last_tick - if at == 0 { 1 } else { bands[at - 1].last_tick + 1 }
+}
+
+// The narrowest of the first `count` bands, and the lowest among equals.
+fn narrowest(bands: [Band], count: Int) -> Int {
+  var found = 0
+  for at in 1..count {
+    if width(bands, at) < width(bands, found) { found = at }
+  }
+
+  found
+}
+
+// The band below takes ticks as far as `most`, for as long as it wins them against the band above.
+fn grown(planner: Planner, scale: Scale, below: Band, most: Int, above: Band) -> Band {
+  var band = below
+  while band.last_tick < most {
+    next = band.up_to(planner, scale, band.last_tick + 1) else break
+    if not wins_last_tick(planner, scale, next, above) { break }
+    band = next
+  }
+
+  band
+}
+
+fn wins_last_tick(planner: Planner, scale: Scale, band: Band, rival: Band) -> Bool {
+  flow = scale.flow(band.last_tick)
+  other = rival.plan_for(planner, flow)
+
+  // A tie between as many pumps goes by the order of the candidates.
+  plans = if band.candidate < rival.candidate { [band.last, other] } else { [other, band.last] }
+  choice.decide(planner.station, flow, plans)?.running == band.last.running
+}
