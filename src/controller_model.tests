@@ -62,3 +62,15 @@ pub fn without_narrow(planner: Planner, scale: Scale, stages: [Stage], deadband:
     }
   }
 }
+
+pub fn sequence(planner: Planner, scale: Scale, stages: [Stage], deadband: Int) -> List<Run> {
+  var runs = without_narrow(planner, scale, stages, deadband)
+  for at in 1..runs.size {
+    var up_to = runs[at - 1].up_to + deadband / 2
+    while plan_for(planner, runs[at - 1].running, scale.flow(up_to)) is none { up_to -= 1 }
+    runs[at - 1].up_to = up_to
+    runs[at].from = up_to - deadband
+  }
+
+  runs
+}
