@@ -32,7 +32,7 @@ fn main() -> u8 {
     return complain(:bad_input, "{options.file.text()}: {e.message}")
   }
 
-  report = Report(request.station, request.demands)
+  report = Report(request.station, request.demands, deadband: request.deadband)
   io.with_stdout(add => add(report.text())) catch e {
     return complain(:output_lost, "the output is incomplete: {e}")
   }

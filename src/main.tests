@@ -305,7 +305,7 @@ test "demands between two steps are told apart as firm or not" with scenarios {
   })
 }
 
-test "a table with no stages has no firm capacity" with scenarios {
+test "a table with no stages has no firm capacity, and no controller sequence" with scenarios {
   input = station_json([("South", south), ("East", east)], standby: 1, demands: [50.0], lift: 60)
   stdout = """
     Staging table, with 1 pump on standby
@@ -319,5 +319,71 @@ test "a table with no stages has no firm capacity" with scenarios {
     """
   with_tool(() => {
     expect run_command("-", input: input) == CommandResult { exit_code: 1, stdout }
+    expect run_command("-", input: with_deadband(input, 10.0))
+      == CommandResult { exit_code: 1, stdout }
+  })
+}
+
+test "a deadband on a step stays as it is, and unmet demands leave nothing to follow"
+    with scenarios {
+  input = station_json(
+    [("East", east), ("South", south), ("Spare", east), ("Main", south)],
+    standby: 2,
+    demands: [400.0],
+  )
+  stdout = """
+    Staging table, with 2 pumps on standby
+
+    Stage   From  Up to  Delivered  Power  Pumps and their speeds
+            m³/h   m³/h       m³/h     kW  %
+        1    0.1  167.7      167.8  19.92  East 100.00
+        2  167.8  203.0      203.1  20.97  South 100.00
+        3  203.1  310.2      310.3  38.71  East 100.00, Spare 100.00
+        4  310.3  335.0      335.0  39.70  East 100.00, South 100.00
+        5  335.1  356.7      356.8  40.60  South 100.00, Main 100.00
+
+    Firm capacity: 310.2 m³/h, without South, Main
+
+    Demands that can't be met
+
+    400 m³/h: the allowed combinations reach only 356.7 m³/h
+
+    Controller sequence, with a deadband of 24.7 m³/h
+
+    Stage   From  Up to  Delivered  Power  Pumps and their speeds
+            m³/h   m³/h       m³/h     kW  %
+        1    0.1  167.7      167.8  19.92  East 100.00
+        2  143.0  203.0      203.1  20.97  South 100.00
+        3  178.3  310.2      310.3  38.71  East 100.00, Spare 100.00
+        4  285.5  335.0      335.0  39.70  East 100.00, South 100.00
+        5  310.3  356.7      356.8  40.60  South 100.00, Main 100.00
+
+    """
+  with_tool(() => {
+    expect run_command("-", input: with_deadband(input, 24.7))
+      == CommandResult { exit_code: 1, stdout }
+  })
+}
+
+test "a deadband that's wider than the table leaves one stage" with scenarios {
+  input = station_json([("East", east), ("South", south)], standby: 0, demands: [])
+  stdout = """
+    Staging table, with 0 pumps on standby
+
+    Stage   From  Up to  Delivered  Power  Pumps and their speeds
+            m³/h   m³/h       m³/h     kW  %
+        1    0.1  167.7      167.8  19.92  East 100.00
+        2  167.8  203.0      203.1  20.97  South 100.00
+        3  203.1  335.0      335.0  39.70  East 100.00, South 100.00
+
+    Controller sequence, with a deadband of 500.0 m³/h
+
+    Stage  From  Up to  Delivered  Power  Pumps and their speeds
+           m³/h   m³/h       m³/h     kW  %
+        1   0.1  335.0      335.0  39.70  East 100.00, South 100.00
+
+    """
+  with_tool(() => {
+    expect run_command("-", input: with_deadband(input, 500.0)) == CommandResult { stdout }
   })
 }

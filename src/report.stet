@@ -4,6 +4,7 @@ import ./firm { Cover }
 import ./plan { Plan }
 import ./planner { Planner }
 import ./safety
+import ./sequence
 import ./setting
 import ./staging { Scale, Stage }
 import ./station { Station }
@@ -19,12 +20,16 @@ data StageRow { stage: Stage, first_set: Plan, last_set: Plan }
 
 data Answer { demand: F64, advice: Advice? }
 
+// What a deadband adds to the report.
+data Control { deadband_ticks: Int, stages: List<StageRow> }
+
 pub type Report {
   station: Station,
   scale: Scale,
   stages: List<StageRow>,
   answers: List<Answer>,
   cover: Cover,
+  control: Control?,
 }
   // Every speed that's printed comes from one of these.
   claim every row in @stages {
@@ -45,7 +50,12 @@ spec fn is_safe_to_set(station: Station, demand: F64, set: Plan, plan: Plan) -> 
 }
 
 // Tests ask for fewer digits, which makes for fewer flows to try.
-pub fn Report.new(station: Station, demands: [F64], table_digits: Int = digits) -> Report {
+pub fn Report.new(
+  station: Station,
+  demands: [F64],
+  table_digits: Int = digits,
+  deadband: F64? = none,
+) -> Report {
   claim identical(result.station, station)
 
   // It has the planner's stages, and its answer for each demand, in order.
@@ -71,10 +81,22 @@ pub fn Report.new(station: Station, demands: [F64], table_digits: Int = digits) 
 
   planner = Planner(station)
   scale = Scale(planner.capacity(), table_digits)
-  stages = staging.stages(planner, scale).map(stage => row_for(station, scale, stage))
+  cheapest = staging.stages(planner, scale)
+  stages = cheapest.map(stage => row_for(station, scale, stage))
   answers = demands.map(demand => answer_for(planner, demand))
   cover = firm.cover(planner, scale, stages.last()?.stage.last_tick else 0, met_demands(answers))
-  Report { station, scale, stages, answers, cover }
+  control = control_for(planner, scale, cheapest, deadband)
+  Report { station, scale, stages, answers, cover, control }
+}
+
+fn control_for(planner: Planner, scale: Scale, stages: [Stage], deadband: F64?) -> Control? {
+  if stages.is_empty() { return none }
+  deadband_ticks = scale.ticks_to_reach(try deadband)
+  rungs = sequence.rungs(planner, scale, stages, deadband_ticks)
+  Control {
+    deadband_ticks,
+    stages: rungs.map(rung => row_for(planner.station, scale, rung.stage(planner, scale))),
+  }
 }
 
 fn row_for(station: Station, scale: Scale, stage: Stage) -> StageRow {
@@ -102,6 +124,7 @@ pub fn Report.text(self) -> Text {
   if @station.standby > 0 and not @stages.is_empty() { text += "\n{@firm_lines()}" }
   if @answers.any(answer => answer.advice is not none) { text += "\nDemands\n\n{@demand_table()}" }
   if @has_unmet_demand() { text += "\nDemands that can't be met\n\n{@unmet_lines()}" }
+  if @control is some(control) { text += @control_sections(control) }
   text
 }
 
@@ -110,11 +133,15 @@ fn Report.staging_table(self) -> Text {
     return "No allowed combination of pumps can run on this main.\n"
   }
 
+  @stage_table(@stages)
+}
+
+fn Report.stage_table(self, stages: [StageRow]) -> Text {
   var rows: List<List<Text>> = [
     ["Stage", "From", "Up to", "Delivered", "Power", "Pumps and their speeds"],
     ["", "m³/h", "m³/h", "m³/h", "kW", "%"],
   ]
-  for at, row in @stages {
+  for at, row in stages {
     stage = row.stage
     rows.push([
       "{at + 1}",
@@ -219,6 +246,11 @@ fn Report.unmet_lines(self) -> Text {
   }
 
   text
+}
+
+fn Report.control_sections(self, control: Control) -> Text {
+  deadband = @tick_text(control.deadband_ticks)
+  "\nController sequence, with a deadband of {deadband} m³/h\n\n{@stage_table(control.stages)}"
 }
 
 fn span(from: Str, to: Str) -> Text {
