@@ -1,5 +1,6 @@
 // Lays out the answers for the operator.
 import unicode
+import ./controller { Response }
 import ./firm { Cover }
 import ./plan { Plan }
 import ./planner { Planner }
@@ -20,8 +21,11 @@ data StageRow { stage: Stage, first_set: Plan, last_set: Plan }
 
 data Answer { demand: F64, advice: Advice? }
 
+// What the controller does for a demand, and the plan that it's compared with.
+data ControlRow { demand: F64, stage_at: Int, advice: Advice, cheapest: Plan }
+
 // What a deadband adds to the report.
-data Control { deadband_ticks: Int, stages: List<StageRow> }
+data Control { deadband_ticks: Int, stages: List<StageRow>, rows: List<ControlRow> }
 
 pub type Report {
   station: Station,
@@ -85,17 +89,41 @@ pub fn Report.new(
   stages = cheapest.map(stage => row_for(station, scale, stage))
   answers = demands.map(demand => answer_for(planner, demand))
   cover = firm.cover(planner, scale, stages.last()?.stage.last_tick else 0, met_demands(answers))
-  control = control_for(planner, scale, cheapest, deadband)
+  control = control_for(planner, scale, cheapest, answers, deadband)
   Report { station, scale, stages, answers, cover, control }
 }
 
-fn control_for(planner: Planner, scale: Scale, stages: [Stage], deadband: F64?) -> Control? {
-  if stages.is_empty() { return none }
+fn control_for(
+  planner: Planner,
+  scale: Scale,
+  stages: [Stage],
+  answers: [Answer],
+  deadband: F64?,
+) -> Control? {
+  top = try stages.last()
   deadband_ticks = scale.ticks_to_reach(try deadband)
   rungs = sequence.rungs(planner, scale, stages, deadband_ticks)
+  followed = answers.filter(answer => answer.demand <= scale.flow(top.last_tick))
+  responses = controller.follow(planner, scale, rungs, followed.map(answer => answer.demand))
   Control {
     deadband_ticks,
     stages: rungs.map(rung => row_for(planner.station, scale, rung.stage(planner, scale))),
+    rows: List.filled_by(
+      followed.size,
+      i => control_row(planner.station, followed[i], responses[i]),
+    ),
+  }
+}
+
+fn control_row(station: Station, answer: Answer, response: Response) -> ControlRow {
+  plan = response.plan
+  ControlRow {
+    demand: answer.demand,
+    stage_at: response.at,
+    advice: Advice { plan, set: setting.rounded(station, answer.demand, plan) },
+
+    // If the search missed a flow between two steps, the controller's is the only plan for it.
+    cheapest: answer.advice?.plan else plan,
   }
 }
 
@@ -250,7 +278,43 @@ fn Report.unmet_lines(self) -> Text {
 
 fn Report.control_sections(self, control: Control) -> Text {
   deadband = @tick_text(control.deadband_ticks)
-  "\nController sequence, with a deadband of {deadband} m³/h\n\n{@stage_table(control.stages)}"
+  var text = "\nController sequence, with a deadband of {deadband} m³/h\n\n"
+  text += @stage_table(control.stages)
+  if not control.rows.is_empty() {
+    text += "\nThe controller, following the demands\n\n{@control_table(control.rows)}"
+    text += "\n{@comparison_lines(control.rows)}"
+  }
+
+  text
+}
+
+fn Report.control_table(self, followed: [ControlRow]) -> Text {
+  var rows: List<List<Text>> = [
+    ["Demand", "Stage", "Delivered", "Power", "Pumps and their speeds"],
+    ["m³/h", "", "m³/h", "kW", "%"],
+  ]
+  for row in followed {
+    Advice { plan, set } = row.advice
+    rows.push([
+      "{row.demand}",
+      "{row.stage_at + 1}",
+      @flow_text(plan.flow, row.demand),
+      @power_text(plan.power),
+      if plan.running.is_empty() { "(none)" } else { @speed_spans(set, set) },
+    ])
+  }
+
+  unicode.format_table(rows, [:right, :right, :right, :right, :left])
+}
+
+fn Report.comparison_lines(self, rows: [ControlRow]) -> Text {
+  followed = rows.map(row => row.advice.plan)
+  cheapest = rows.map(row => row.cheapest)
+  starts = "{controller.starts(followed)}, against {controller.starts(cheapest)}"
+  power = @power_text(controller.average_power(followed))
+  least_power = @power_text(controller.average_power(cheapest))
+  "Pump starts: {starts} with the cheapest plans\n"
+    + "Average power: {power} kW, against {least_power} kW with the cheapest plans\n"
 }
 
 fn span(from: Str, to: Str) -> Text {
