@@ -205,3 +205,71 @@ test "a firm demand that's on the step is written as the table writes it" {
   station = level_station([fixed_pump("A"), fixed_pump("B")], 1)
   expect firm_lines_for(station, [100.0], 4) == ["Firm capacity: 100.0 m³/h, without A"]
 }
+
+// The words of each line that starts with a number.
+fn rows_of(section: Str) -> List<List<Text>> {
+  section.lines()
+    .map(line => line.words().list().map(word => "{word}"))
+    .filter(words => words.first()?.to_float() is not none)
+}
+
+fn read_control_row(station: Station, words: [Text]) -> Instruction {
+  var told = Instruction {
+    flow: number(words[0]),
+    speeds: [],
+    delivered: words[2],
+    power: words[3],
+  }
+
+  for at in 5..words.size by 2 {
+    told.speeds.push((position_of(station, words[at - 1]), number(words[at])))
+  }
+
+  told
+}
+
+test "the controller's sections only add to the report, and are safe" (
+  drawn: DrawnStation,
+  parts: [u8; 6],
+) {
+  set_time_limit(120s)
+  station = drawn.station()
+  capacity = Planner(station).capacity()
+  demands = parts.map(part => capacity * (F64(part) / 250.0))
+  usual = Report(station, demands, 2).text()
+  text = Report(station, demands, 2, 0.01 + capacity * F64(parts[0] % 16) / 50.0).text()
+  added = text.strip_prefix(usual) else panic("the rest of the report changed")
+  top = read_printout(station, usual).stages.last()?.1.flow else 0.0
+  expect added.is_empty() == (top == 0.0)
+  if added.is_empty() { return }
+
+  (listed, followed) = added.cut_text("The controller, following the demands")
+  stages = read_printout(station, listed).stages
+  expect stages.last()?.1.flow == top
+  for (first, last) in stages {
+    expect_safe_and_enough(station, first)
+    expect_safe_and_enough(station, last)
+  }
+
+  rows = rows_of(followed else "")
+  expect rows.map(words => number(words[0])) == demands.filter(demand => demand <= top)
+  expect (followed is none) == rows.is_empty()
+  for words in rows {
+    told = read_control_row(station, words)
+    expect_safe_and_enough(station, told)
+    at = (words[1].to_int() else panic("it's a stage's number")) - 1
+    (first, last) = stages[at]
+    expect (at == 0 or first.flow <= told.flow) and told.flow <= last.flow
+    expect told.speeds.map(each => each.0)
+      == if told.flow == 0.0 { [] } else { first.speeds.map(each => each.0) }
+  }
+}
+
+test "the controller passes over a demand above the table, even one that's met" {
+  station = Station { ..level_station([adjustable_pump("A")]), lift: 40.01 }
+  text = Report(station, [50.0, 99.94, 99.9], 3, 5.0).text()
+  without = Report(station, [50.0, 99.9], 3, 5.0).text()
+  expect rows_of(text).count(words => words[0] == "99.94") == 1
+  expect text.cut_text("Controller sequence").1 == without.cut_text("Controller sequence").1
+  expect not Report(station, [99.94], 3, 5.0).text().contains("following")
+}
