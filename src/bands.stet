@@ -2,6 +2,7 @@
 import ./choice
 import ./plan { Plan }
 import ./planner { Planner }
+import ./safety
 import ./staging { Scale, Stage }
 
 // A stage without its first tick. It starts after the band below, so a list of them has no gaps,
@@ -12,18 +13,50 @@ pub data Band {
   last: Plan,
 }
 
+// The band's plan is for its own pumps, and has passed the check for its last tick.
+pub spec fn Band.is_met(self, planner: Planner, scale: Scale) -> Bool {
+  0 <= @candidate < planner.candidates.size
+    and planner.candidates[@candidate].running == @last.running
+    and safety.is_sound(planner.station, scale.flow(@last_tick), @last)
+}
+
 // The pumps' cheapest plan for at least `flow`. If the search finds none, the plan for the top of
 // the band delivers enough.
 pub fn Band.plan_for(self, planner: Planner, flow: F64) -> Plan {
   require flow <= @last.flow
+  claim result.flow >= flow
+  claim every scale: Scale {
+    if @is_met(planner, scale) {
+      result.running == @last.running and safety.is_sound(planner.station, flow, result)
+    }
+  }
 
   planner.candidates[@candidate].cheapest(planner.station, flow) else @last
 }
 
 // The same pumps up to `tick`, or none if they can't meet it.
 pub fn Band.up_to(self, planner: Planner, scale: Scale, tick: Int) -> Band? {
+  claim (result is none)
+    == (planner.candidates[@candidate].cheapest(planner.station, scale.flow(tick)) is none)
+  claim if result is some(band) {
+    band.candidate == @candidate and band.last_tick == tick and band.is_met(planner, scale)
+  }
+
   last = try planner.candidates[@candidate].cheapest(planner.station, scale.flow(tick))
   Band { candidate: @candidate, last_tick: tick, last }
+}
+
+// The stages follow one another from the first tick, and each has a checked plan for its last.
+pub spec fn is_table(stages: [Stage], planner: Planner, scale: Scale) -> Bool {
+  (every stage in stages {
+    1 <= stage.last_tick
+      and safety.is_sound(planner.station, scale.flow(stage.last_tick), stage.last)
+  }) and every i in 1..stages.size { stages[i - 1].last_tick < stages[i].last_tick }
+}
+
+spec fn is_narrow(bands: [Band], at: Int, deadband: Int) -> Bool {
+  from = (bands.get(at - 1)?.last_tick else 0) + 1
+  bands.get(at) is some(band) and band.last_tick < from + deadband
 }
 
 // What's left of the stages once no narrow one can be dropped. The deadband is in ticks.
@@ -33,8 +66,23 @@ pub fn without_narrow(
   stages: [Stage],
   deadband: Int,
 ) -> List<Band> {
+  proved require is_table(stages, planner, scale)
+  claim result.last()?.last_tick == stages.last()?.last_tick
+  claim every band in result { band.last_tick >= 1 and band.is_met(planner, scale) }
+  claim every i in 1..result.size { result[i - 1].last_tick < result[i].last_tick }
+
+  // Only the last can be narrow, and only if it's alone or the pumps below can't meet its top.
+  claim every i in 0..result.size - 1 { not is_narrow(result, i, deadband) }
+  claim if result.size > 1 and is_narrow(result, result.size - 1, deadband) {
+    result[result.size - 2].up_to(planner, scale, result[result.size - 1].last_tick) is none
+  }
+
   var bands = stages.map(stage => band_for(planner, stage))
   while bands.size > 1 {
+    invariant bands.last()?.last_tick == stages.last()?.last_tick
+    invariant every band in bands { band.last_tick >= 1 and band.is_met(planner, scale) }
+    invariant every i in 1..bands.size { bands[i - 1].last_tick < bands[i].last_tick }
+
     top = bands.size - 1
 
     // Pumps that meet the top flow meet all those below it.
@@ -71,6 +119,11 @@ fn width(bands: [Band], at: Int) -> Int {
 
 // The narrowest of the first `count` bands, and the lowest among equals.
 fn narrowest(bands: [Band], count: Int) -> Int {
+  require 1 <= count <= bands.size
+  claim 0 <= result < count
+  claim every at in 0..count { width(bands, result) <= width(bands, at) }
+  claim every at in 0..result { width(bands, result) < width(bands, at) }
+
   var found = 0
   for at in 1..count {
     if width(bands, at) < width(bands, found) { found = at }
@@ -81,8 +134,13 @@ fn narrowest(bands: [Band], count: Int) -> Int {
 
 // The band below takes ticks as far as `most`, for as long as it wins them against the band above.
 fn grown(planner: Planner, scale: Scale, below: Band, most: Int, above: Band) -> Band {
+  proved require below.is_met(planner, scale), below.last_tick <= most
+  claim result.is_met(planner, scale) and below.last_tick <= result.last_tick <= most
+
   var band = below
   while band.last_tick < most {
+    invariant band.is_met(planner, scale) and below.last_tick <= band.last_tick <= most
+
     next = band.up_to(planner, scale, band.last_tick + 1) else break
     if not wins_last_tick(planner, scale, next, above) { break }
     band = next

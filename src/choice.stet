@@ -44,7 +44,7 @@ fn best_of(plans: [Plan]) -> Size? {
   best
 }
 
-// Every plan that the program prints comes from here.
+// Every plan in the staging table and the Demands table comes from here.
 pub fn decide(station: Station, demand: F64, plans: [Plan]) -> Plan? {
   claim (result is none) == plans.is_empty()
   claim if result is some(plan) { safety.keeps_limits(station, plan) and plan.flow >= demand }

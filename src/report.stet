@@ -1,5 +1,6 @@
 // Lays out the answers for the operator.
 import unicode
+import ./bands
 import ./controller { Response }
 import ./firm { Cover }
 import ./plan { Plan }
@@ -100,6 +101,8 @@ fn control_for(
   answers: [Answer],
   deadband: F64?,
 ) -> Control? {
+  proved require bands.is_table(stages, planner, scale)
+
   top = try stages.last()
   deadband_ticks = scale.ticks_to_reach(try deadband)
   rungs = sequence.rungs(planner, scale, stages, deadband_ticks)

@@ -24,6 +24,15 @@ pub fn is_sound(station: Station, demand: F64, plan: Plan) -> Bool {
     is_balanced(station, plan) and is_rightly_costed(station, plan)
   }
 
+  plan.flow >= demand and can_run(station, plan)
+}
+
+// This takes no demand, so a plan that's sound for one is sound for any other that it reaches.
+fn can_run(station: Station, plan: Plan) -> Bool {
+  claim if result {
+    keeps_limits(station, plan) and is_balanced(station, plan) and is_rightly_costed(station, plan)
+  }
+
   if plan.duties.size != plan.running.size { return false }
   if plan.running.size > combinations.most_running(station) { return false }
   for i, at in plan.running {
@@ -35,7 +44,7 @@ pub fn is_sound(station: Station, demand: F64, plan: Plan) -> Bool {
     }
   }
 
-  plan.flow >= demand and is_balanced(station, plan) and is_rightly_costed(station, plan)
+  is_balanced(station, plan) and is_rightly_costed(station, plan)
 }
 
 // The pumps' flows add up, and each pump makes the head that the main needs for that flow.

@@ -35,6 +35,8 @@ pub fn Scale.flow(self, tick: Int) -> F64 {
 
 // The fewest ticks that come to at least `flow`.
 pub fn Scale.ticks_to_reach(self, flow: F64) -> Int {
+  claim not (@flow(result) < flow) and not (@flow(result - 1) >= flow)
+
   // The quotient is only a guess, since it may land on the wrong side of a whole number.
   var ticks = (flow / @flow(1)).ceil().to_int() else panic("a flow is at most 10^18 ticks")
   while @flow(ticks - 1) >= flow { ticks -= 1 }
