@@ -8,8 +8,35 @@ import ./staging { Scale }
 // The rung where the controller settles for a demand, and how it runs the pumps there.
 pub data Response { at: Int, plan: Plan }
 
+// The rung that the controller is in as it takes demand `i`.
+spec fn rung_before(responses: [Response], i: Int) -> Int { responses.get(i - 1)?.at else 0 }
+
+// It went up through only rungs that the demand is above, or down through only those it's below.
+spec fn had_to_move(scale: Scale, rungs: [Rung], from: Int, to: Int, demand: F64) -> Bool {
+  0 <= from < rungs.size
+    and 0 <= to < rungs.size
+    and (every at in from..to { demand > scale.flow(rungs[at].band.last_tick) })
+    and every at in to + 1..=from { demand < scale.flow(rungs[at].first_tick) }
+}
+
 // Takes the demands in order, starting from the first rung. None may be above the top of the last.
 pub fn follow(planner: Planner, scale: Scale, rungs: [Rung], demands: [F64]) -> List<Response> {
+  proved require every rung in rungs { rung.band.is_met(planner, scale) }
+  claim result.size == demands.size
+  claim every i, response in result {
+    had_to_move(scale, rungs, rung_before(result, i), response.at, demands[i])
+  }
+
+  // It runs all the pumps of its rung, and they deliver the demand safely.
+  claim every i, response in result {
+    safety.is_sound(planner.station, demands[i], response.plan)
+      and if demands[i] == 0.0 {
+        response.plan.running.is_empty()
+      } else {
+        response.plan.running == rungs[response.at].band.last.running
+      }
+  }
+
   var responses = List<Response>()
   for demand in demands {
     at = settle(scale, rungs, responses.last()?.at else 0, demand)
@@ -19,7 +46,47 @@ pub fn follow(planner: Planner, scale: Scale, rungs: [Rung], demands: [F64]) -> 
   responses
 }
 
+// Two ticks that are a whole deadband apart lie strictly between the demands.
+spec fn is_past_deadband(scale: Scale, deadband: Int, low: F64, high: F64) -> Bool {
+  any tick in deadband..=Int.max_value() {
+    low < scale.flow(tick - deadband) and scale.flow(tick) < high
+  }
+}
+
+// If one demand moves the controller into a rung and another moves it back out the way it came,
+// they differ by more than the deadband.
+pub proof fn never_hunts(
+  planner: Planner,
+  scale: Scale,
+  rungs: [Rung],
+  deadband: Int,
+  demands: [F64],
+  i: Int,
+  j: Int,
+) {
+  require sequence.overlap_by(rungs, deadband), deadband > 0
+  require every rung in rungs { rung.first_tick >= 1 and rung.band.is_met(planner, scale) }
+  require 0 <= i < j < demands.size
+
+  spec responses = follow(planner, scale, rungs, demands)
+  spec at = responses[i].at
+  claim if rung_before(responses, i) < at
+      and at == rung_before(responses, j)
+      and responses[j].at < at {
+    is_past_deadband(scale, deadband, demands[j], demands[i])
+  }
+
+  claim if rung_before(responses, i) > at
+      and at == rung_before(responses, j)
+      and responses[j].at > at {
+    is_past_deadband(scale, deadband, demands[i], demands[j])
+  }
+}
+
 fn settle(scale: Scale, rungs: [Rung], start: Int, demand: F64) -> Int {
+  require 0 <= start < rungs.size
+  claim had_to_move(scale, rungs, start, result, demand)
+
   var at = start
   while demand > scale.flow(rungs[at].band.last_tick) { at += 1 }
   while at > 0 and demand < scale.flow(rungs[at].first_tick) { at -= 1 }
