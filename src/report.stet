@@ -46,6 +46,17 @@ pub type Report {
       is_safe_to_set(@station, answer.demand, advice.set, advice.plan)
     }
   }
+  claim if @control is some(control) { is_safe_to_follow(@station, @scale, control) }
+
+spec fn is_safe_to_follow(station: Station, scale: Scale, control: Control) -> Bool {
+  (every row in control.stages {
+    is_safe_to_set(station, scale.flow(row.stage.first_tick), row.first_set, row.stage.first)
+      and is_safe_to_set(station, scale.flow(row.stage.last_tick), row.last_set, row.stage.last)
+  })
+    and every row in control.rows {
+      is_safe_to_set(station, row.demand, row.advice.set, row.advice.plan)
+    }
+}
 
 spec fn is_safe_to_set(station: Station, demand: F64, set: Plan, plan: Plan) -> Bool {
   safety.is_sound(station, demand, set)
@@ -84,6 +95,18 @@ pub fn Report.new(
     ),
   )
 
+  // Its controller is for that table and those answers.
+  claim identical(
+    result.control,
+    control_for(
+      Planner(station),
+      result.scale,
+      staging.stages(Planner(station), result.scale),
+      result.answers,
+      deadband,
+    ),
+  )
+
   planner = Planner(station)
   scale = Scale(planner.capacity(), table_digits)
   cheapest = staging.stages(planner, scale)
@@ -102,6 +125,28 @@ fn control_for(
   deadband: F64?,
 ) -> Control? {
   proved require bands.is_table(stages, planner, scale)
+  claim (result is none) == (stages.is_empty() or deadband is none)
+  claim if result is some(control) { is_safe_to_follow(planner.station, scale, control) }
+
+  // It has the sequence for no less than the deadband, and a row for each demand within the table.
+  claim if result is some(control) and deadband is some(least) {
+    sequenced = sequence.rungs(planner, scale, stages, control.deadband_ticks)
+    flows = answers
+      .filter(answer => answer.demand <= scale.flow(stages[stages.size - 1].last_tick))
+      .map(answer => answer.demand)
+    settled = controller.follow(planner, scale, sequenced, flows)
+    not (scale.flow(control.deadband_ticks) < least)
+      and control.stages.size == sequenced.size
+      and (every i, row in control.stages {
+        identical(row.stage, sequenced[i].stage(planner, scale))
+      })
+      and control.rows.size == flows.size
+      and every i, row in control.rows {
+        identical(row.demand, flows[i])
+          and row.stage_at == settled[i].at
+          and identical(row.advice.plan, settled[i].plan)
+      }
+  }
 
   top = try stages.last()
   deadband_ticks = scale.ticks_to_reach(try deadband)

@@ -83,6 +83,14 @@ pub proof fn every_flow_is_delivered(planner: Planner, scale: Scale, rung: Rung,
 
 // The rung with the plans for its two ends.
 pub fn Rung.stage(self, planner: Planner, scale: Scale) -> Stage {
+  claim result.first_tick == @first_tick and result.last_tick == @band.last_tick
+  claim if @band.is_met(planner, scale) {
+    result.first.running == @band.last.running
+      and result.last.running == @band.last.running
+      and safety.is_sound(planner.station, scale.flow(@first_tick), result.first)
+      and safety.is_sound(planner.station, scale.flow(@band.last_tick), result.last)
+  }
+
   Stage {
     first_tick: @first_tick,
     last_tick: @band.last_tick,
