@@ -85,3 +85,5 @@ None.
   out of the starts and the averages. With no demands left, its section isn't printed.
 - A *start* is a pump that runs in a row and didn't in the row before. The averages are of unrounded
   powers. Both are compared with the Demands table's plans for the same demands.
+- If the search misses a demand that's within the table, the Demands table has no plan for it. The
+  controller still meets it, and that plan counts on both sides of the comparison.

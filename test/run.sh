@@ -16,9 +16,10 @@ if [ -w /dev/full ]; then
   [ "$code" = 3 ]
 fi
 
-# Nine unequal adjustable pumps, with one on standby, and a thousand demands.
+# Nine unequal adjustable pumps, with one on standby, a deadband and a thousand demands.
 awk 'BEGIN {
-  printf "{\"lift\": 28, \"friction\": [[900, 8]], \"standby\": 1, \"demands\": [1"
+  printf "{\"lift\": 28, \"friction\": [[900, 8]], \"standby\": 1, \"deadband\": 25, "
+  printf "\"demands\": [1"
   for (flow = 2; flow <= 1000; flow++) printf ", %d", flow
   printf "], \"pumps\": ["
   for (i = 1; i <= 9; i++) {
@@ -29,11 +30,16 @@ awk 'BEGIN {
     printf "\"efficiency\": [[0, 0], [%d, 60], [%d, %d], [%d, 60]]}", size / 2, size, 74 + i, size * 1.5
   }
   print "]}"
-}' | "$PROGRAM" - > out
+}' | "$PROGRAM" - > whole
+sed '/^Controller sequence/,$d' whole > out
+sed -n '/^The controller/,$p' whole > followed
 
 # Every demand has its row, and delivers enough. No stage names all nine pumps.
 [ "$(awk '$5 ~ /^P[0-9]$/ && NF == 9 && $2 >= $1' out | wc -l)" -eq 1000 ]
-[ "$(grep -c 'P1 .*P2 .*P3 .*P4 .*P5 .*P6 .*P7 .*P8 .*P9 ' out)" -eq 0 ]
+[ "$(grep -c 'P1 .*P2 .*P3 .*P4 .*P5 .*P6 .*P7 .*P8 .*P9 ' whole)" -eq 0 ]
 
 # The eight smaller pumps cover every demand.
 [ "$(grep -i firm out)" = "Firm capacity: 1070 m³/h, without P9" ]
+
+# The controller has a row for every demand too. They only rise, so its stage never falls.
+[ "$(awk '$5 ~ /^P[0-9]$/ && $3 >= $1 && $2 >= stage { stage = $2; print }' followed | wc -l)" -eq 1000 ]
