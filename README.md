@@ -62,6 +62,51 @@ are for the speeds before rounding, and the station's flow and power are within 
 The exit code is 0 if every demand is met, 1 if some can't be, 2 for a bad file or command line,
 and 3 if the output couldn't be written. A file name of `-` reads standard input.
 
+## A sequence for a controller
+A controller that followed the staging table would start and stop pumps whenever the demand wavered
+around a switchover. Give the file a `deadband`, and two sections follow the report, which is
+otherwise the same. This is the example with `"deadband": 20`, and other demands:
+
+```
+Controller sequence, with a deadband of 20.0 m³/h
+
+Stage   From  Up to       Delivered           Power  Pumps and their speeds
+        m³/h   m³/h            m³/h              kW  %
+    1    0.1  102.8   25.0 to 102.8   4.00 to 12.08  Jockey 76.22 to 96.07
+    2   82.8  244.2   82.8 to 244.2   9.78 to 27.66  North 74.01 to 94.92
+    3  224.2  293.7  225.5 to 293.7  25.38 to 33.92  Jockey 79.55 to 99.97, South 100.00
+    4  273.7  411.8  273.7 to 411.8  31.80 to 51.84  North 77.81 to 100.00, South 100.00
+    5  391.8  466.1  391.8 to 466.1  48.99 to 63.18  Jockey 89.57 to 100.00, North 89.50 to 100.00, South 100.00
+    6  446.1  491.6  446.1 to 491.6  59.89 to 69.05  North 90.19 to 99.99, South 100.00, East 100.00
+
+The controller, following the demands
+
+Demand  Stage  Delivered  Power  Pumps and their speeds
+  m³/h              m³/h     kW  %
+   160      2      160.0  16.56  North 82.09
+   201      2      201.0  21.16  North 87.91
+   228      2      228.0  24.96  North 92.18
+   240      2      240.0  26.93  North 94.20
+   230      2      230.0  25.27  North 92.51
+   245      3      245.0  26.84  Jockey 83.37, South 100.00
+   225      3      225.5  25.38  Jockey 79.55, South 100.00
+     0      1        0.0   0.00  (none)
+   330      4      330.0  37.92  North 84.92, South 100.00
+
+Pump starts: 5, against 11 with the cheapest plans
+Average power: 22.78 kW, against 22.60 kW with the cheapest plans
+```
+
+The sequence drops the stages that are narrower than the deadband, and makes the rest overlap by it.
+A narrow last stage stays if the pumps below can't meet its flows. [NOTES.md](NOTES.md) has the
+exact rules. The controller moves up when the demand is above its stage's "Up to", and down when
+it's below its "From". A stage runs all its pumps, so its plan may take more power than the one in
+the Demands table.
+
+The second section takes the demands as a log, in the file's order, starting in stage 1 with every
+pump off. It passes over any that are above the staging table's top flow. Each demand counts equally
+in the average, so log the flows at even intervals.
+
 ## The station file
 It's JSON, and [examples/riverside.json](examples/riverside.json) is one to copy. Flows are in m³/h
 and pressures in metres of head (1 bar is 10.2 m). A curve is a list of `[flow, value]` points, in
@@ -73,6 +118,7 @@ order of flow.
 | `friction` | Head lost in the main, without the lift. It follows the square of the flow between and beyond the points, so one is enough. |
 | `standby` | How many pumps in service must stay off. |
 | `demands` | The flows to answer for. |
+| `deadband` | How far the demand has to come back before a controller switches back. It's above 0, and is rounded up to the table's step. Optional. |
 | `pumps` | The pumps, each with the fields below. |
 | `name` | What to call the pump. |
 | `head` | Its pressure curve at 100% speed. It has to fall, so leave out any points before a hump. |
@@ -108,13 +154,23 @@ program runs, and the choice among those plans is proved. The proofs cover runs 
   tested.
 - Every speed in the report, for a demand or for either end of a stage, belongs to a plan that
   passed the check below, with the chosen pumps, and with a flow and power within 0.5% of the chosen
-  plan's.
+  plan's. That includes the controller's two sections.
 - Every loss is tried, and each is of as many pumps in service as the standby count.
 - A met demand is found firm exactly when every loss leaves a combination that has a plan for it.
 - Every step is firm up to the one that's found as the firm capacity. If the table has a next step,
   the loss that's named leaves no combination with a plan for it.
 - Whichever pumps in service are lost, up to the standby count, a firm flow has a plan without them
   that passed the check below. That plan's speeds aren't rounded.
+- The controller sequence starts and ends where the staging table does. Each "From" but the first is
+  a whole deadband under the "Up to" below it, and the deadband is never rounded down.
+- For any flow up to its "Up to", a stage's pumps have a plan that delivers at least that much, and
+  that passed the check below. So it keeps their limits, and leaves the standby pumps off.
+- Before they overlap, no stage is left narrow but the last, and that only if it's the only one or
+  no plan is found for the pumps below to meet its top flow.
+- The controller has a row for each demand up to the table's top flow, in order. It runs all its
+  stage's pumps and delivers at least the demand, or runs none for a demand of 0.
+- If one demand moves the controller into a stage and another moves it out the way it came, one is
+  above that overlap and the other below it. So they differ by more than the deadband.
 
 **Checked on every plan that a combination offers, even one that loses,** by code apart from the
 search. The program stops before it prints anything if this fails:
@@ -137,6 +193,10 @@ plan's own speeds are printed in full. The check shares the reading of the curve
 - That the table agrees with the demands, and which of two tied combinations of one size wins.
 - That no higher step is firm after one that isn't, and which of two equally bad losses is named.
   These are compared with planning the station afresh after each loss.
+- Which narrow stage is dropped first, who takes its flows, and how far an "Up to" rises. These are
+  compared with a separate model that goes a step at a time.
+- That the controller moves as far as it has to, that its plan is its pumps' cheapest, and the
+  starts and averages.
 - Reading the file, the size of the table's step, the exit code, and turning the report into text.
   That includes the "Delivered" columns, and printing a firm demand in place of the firm capacity.
   The tests read the printed text back, and set the model to every speed in it.
