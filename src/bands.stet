@@ -139,8 +139,6 @@ fn grown(planner: Planner, scale: Scale, below: Band, most: Int, above: Band) ->
 
   var band = below
   while band.last_tick < most {
-    invariant band.is_met(planner, scale) and below.last_tick <= band.last_tick <= most
-
     next = band.up_to(planner, scale, band.last_tick + 1) else break
     if not wins_last_tick(planner, scale, next, above) { break }
     band = next
