@@ -146,10 +146,10 @@ program runs, and the choice among those plans is proved. The proofs cover runs 
   among them, and no other within that 0.01% has fewer pumps.
 - A demand goes unmet only if no combination found a plan for it, and never if it's above 0 and
   within the capacity that the search found. Every demand is answered, in the file's order.
-- The stages start at the table's first step, follow one another with no gap or overlap, and don't
-  stop a whole step short of that capacity.
-- At every step of a stage, its pumps have a checked plan for that flow, which wins by the same rule
-  as a demand's. But each combination's plan may have been found for a lower flow. So the table
+- The staging table's stages start at its first step, follow one another with no gap or overlap, and
+  don't stop a whole step short of that capacity.
+- At every step of those stages, the pumps have a checked plan for that flow, which wins by the same
+  rule as a demand's. But each combination's plan may have been found for a lower flow. So the table
   agrees with the demands as long as the search never finds more flow to be cheaper, which is only
   tested.
 - Every speed in the report, for a demand or for either end of a stage, belongs to a plan that

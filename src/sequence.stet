@@ -30,11 +30,19 @@ pub fn rungs(planner: Planner, scale: Scale, stages: [Stage], deadband: Int) -> 
     1 <= rung.first_tick <= rung.band.last_tick and rung.band.is_met(planner, scale)
   }
 
+  // There's one for each stage that's left, with its pumps, and at most half the deadband higher.
+  spec kept = bands.without_narrow(planner, scale, stages, deadband)
+  claim result.size == kept.size and every i, rung in result {
+    rung.band.candidate == kept[i].candidate
+      and 0 <= rung.band.last_tick - kept[i].last_tick <= deadband / 2
+  }
+
   wide = bands.without_narrow(planner, scale, stages, deadband)
   var found = List<Rung>()
   for at, band in wide {
     invariant found.size == at and every i, rung in found {
-      wide[i].last_tick <= rung.band.last_tick
+      rung.band.candidate == wide[i].candidate
+        and 0 <= rung.band.last_tick - wide[i].last_tick <= deadband / 2
         and if i == wide.size - 1 {
           rung.band.last_tick == wide[i].last_tick
         } else {
@@ -55,6 +63,7 @@ pub fn rungs(planner: Planner, scale: Scale, stages: [Stage], deadband: Int) -> 
 // The band goes on as far as `most`, or the last tick that its pumps can meet.
 fn raised(planner: Planner, scale: Scale, start: Band, most: Int) -> Band {
   proved require start.is_met(planner, scale), start.last_tick <= most
+  claim result.candidate == start.candidate
   claim result.is_met(planner, scale) and start.last_tick <= result.last_tick <= most
   claim every tick in start.last_tick + 1..=result.last_tick {
     start.up_to(planner, scale, tick) is not none
