@@ -1,7 +1,10 @@
 # Notes
 
 ## Open questions about the spec
-None.
+- Should the controller wait even when its stage's pumps can't deliver the demand? The ticket for
+  `delay` makes no exception, but such a row would break rule 4, and the stage has no plan to show
+  for it. So the controller moves up at once. A real timer would leave the station short until it
+  ran out, and may make fewer starts than the report shows. To show that, rule 4 has to change.
 
 ## Rules that must always hold
 1. No pump is told to run below its minimum flow or outside its speed range.
@@ -23,6 +26,8 @@ None.
     off.
 12. Once the controller changes stage, it never moves the other way until the demand has come back
     by more than the deadband.
+13. A delay changes only the section "The controller, following the demands", and a delay of 0
+    changes nothing.
 
 ## Other rules
 - A demand means "at least this much, continuously", and plans are compared in kW. There's no limit
@@ -33,7 +38,8 @@ None.
 - Standby is a count, and chooses no particular pump.
 - Pump names must differ by more than case or surrounding spaces.
 - A pump that's out of service still needs valid data.
-- Every number in the file is 0, or from 0.000001 to 1,000,000,000. The lift can't be negative.
+- Every number in the file but the delay is 0, or from 0.000001 to 1,000,000,000. The lift can't be
+  negative.
 - A standby count above the number of pumps in service is refused as a bad file.
 - In a tie between combinations with as many pumps, the one whose last pump is earlier in the file
   wins.
@@ -80,7 +86,21 @@ None.
 - A stage of the sequence runs all its pumps, by their cheapest plan for at least the flow.
 - The controller begins in stage 1 with every pump off, and takes the demands in the file's order.
   It moves up while the demand is above its stage's "Up to", and down while it's below its "From",
-  but not below stage 1. So a demand of 0 takes it to stage 1, and runs no pumps.
+  but not below stage 1, unless it waits. So a demand of 0 takes it to stage 1, and runs no pumps.
+- A delay is a whole number of rows from 0 up, read as the standby count is. Anything else is a bad
+  file, and so is a delay above 0 with no deadband. Each of these messages names `delay`.
+- A demand is *outside* the controller's stage if it would move the controller up or down. The
+  controller *waits*, keeping its stage, for the first `delay` consecutive rows that are outside on
+  the same side. At the next such row it moves, as far as that row's demand takes it.
+  - A row that isn't outside clears the count, and so does any move. A row that's outside on the
+    other side is the first of a new count.
+  - The first row that's shown never waits, and nor does a demand of 0.
+  - A demand that the stage's pumps can't meet never waits either (rule 4). One that's above the
+    stage's "Up to" does wait, if they can meet it.
+  - A demand that's passed over neither counts nor clears the count.
+- A row that waits gives the stage that was kept, and that stage's plan for the demand. The starts
+  and the average power are for the rows as they're shown. With a delay above 0, the section ends
+  with the number of rows that waited, even if that's 0.
 - The controller passes over a demand above the table's top flow, even one that's met, and leaves it
   out of the starts and the averages. With no demands left, its section isn't printed.
 - A *start* is a pump that runs in a row and didn't in the row before. The averages are of unrounded
