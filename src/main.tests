@@ -647,3 +647,21 @@ test "a narrow last stage goes to the pump below, which can meet it" with scenar
     expect run_command("-", input: with_deadband(input, 15.0)) == CommandResult { stdout }
   })
 }
+
+fn with_delay(file: Str, delay: Str) -> Text {
+  file.replace(`"demands"`, "\"delay\": {delay}, \"demands\"")
+}
+
+test "a delay with no deadband is a bad file, and so is one that isn't whole" with scenarios {
+  input = station_json(
+    [("Small", small), ("Middle", middle), ("Large", large)],
+    standby: 2,
+    demands: [60.0, 70.0, 75.0, 60.0, 50.0],
+  )
+  with_tool(() => {
+    expect run_command("-", input: with_delay(input, "2"))
+      == CommandResult { exit_code: 2, stderr: "pumpstage: -: delay is 2, with no deadband\n" }
+    expect run_command("-", input: with_delay(with_deadband(input, 16.02), "1.5"))
+      == CommandResult { exit_code: 2, stderr: "pumpstage: -: \"delay\": must be a whole number\n" }
+  })
+}

@@ -44,6 +44,7 @@ data StationFile is Json {
   pumps: List<PumpEntry>,
   demands: List<Amount>,
   deadband: PositiveAmount?,
+  delay: Size = 0,
 }
 
 fn is_printable(name: Str) -> Bool {
@@ -68,7 +69,7 @@ fn is_friction_curve(points: [Pair]) -> Bool {
     and every i in 1..points.size { points[i].1 >= points[i - 1].1 }
 }
 
-pub data Request { station: Station, demands: List<F64>, deadband: F64? = none }
+pub data Request { station: Station, demands: List<F64>, deadband: F64? = none, delay: Size = 0 }
 
 // What's wrong with the file, in words for the operator.
 pub data Invalid { message: Text }
@@ -92,6 +93,10 @@ pub fn parse(source: [u8]) -> Request {
     }
   }
 
+  if file.delay > 0 and file.deadband is none {
+    fail Invalid { message: "delay is {file.delay}, with no deadband" }
+  }
+
   Request {
     station: Station {
       pumps,
@@ -102,6 +107,7 @@ pub fn parse(source: [u8]) -> Request {
     // JSON can write -0.
     demands: file.demands.map(demand => demand.abs()),
     deadband: file.deadband,
+    delay: file.delay,
   }
 }
 

@@ -50,6 +50,25 @@ test "a deadband is optional, and has to be above 0 and in range" {
     == `"deadband": must be 0, or from 0.000001 to 1000000000`
 }
 
+test "a delay is optional, and is a whole number from 0 up" {
+  with_delay = `"standby": 1, "deadband": 5, "delay": `
+  expect parse(sample).delay == 0
+  delay = each(0, 2, 5_000_000_000)
+  expect parse(sample.replace(`"standby": 1`, "{with_delay}{delay}")).delay == delay
+
+  // It's refused in the same words as such a standby count.
+  wrong = each("-1", "1.5", "1e30", `"2"`, "true", "null", "[2]")
+  message = complaint(`"standby": 1`, with_delay + wrong)
+  expect message.starts_with(`"delay": `)
+  expect message == complaint(`"standby": 1`, `"standby": ` + wrong).replace("standby", "delay")
+}
+
+test "a delay above 0 needs a deadband" {
+  expect complaint(`"standby": 1`, `"standby": 1, "delay": 0`) == "accepted"
+  expect complaint(`"standby": 1`, `"standby": 1, "delay": 1` + each("", `, "deadband": null`))
+    == "delay is 1, with no deadband"
+}
+
 test "a mistake in the JSON is located" {
   expect complaint("20,", "20 20,") == "must be JSON, but has a syntax error at line 2, column 14"
   expect complaint("out_of_service", "out_of_order").ends_with("Did you mean out_of_service?")
