@@ -34,6 +34,12 @@ pub fn Band.plan_for(self, planner: Planner, flow: F64) -> Plan {
   planner.candidates[@candidate].cheapest(planner.station, flow) else @last
 }
 
+// The same for a flow that may be above the band, or none if the pumps can't meet it.
+pub fn Band.try_plan_for(self, planner: Planner, flow: F64) -> Plan? {
+  if flow <= @last.flow { return @plan_for(planner, flow) }
+  planner.candidates[@candidate].cheapest(planner.station, flow)
+}
+
 // The same pumps up to `tick`, or none if they can't meet it.
 pub fn Band.up_to(self, planner: Planner, scale: Scale, tick: Int) -> Band? {
   claim (result is none)

@@ -5,8 +5,14 @@ import ./safety
 import ./sequence { Rung }
 import ./staging { Scale }
 
-// The rung where the controller settles for a demand, and how it runs the pumps there.
-pub data Response { at: Int, plan: Plan }
+// Where a demand is, if it's outside the controller's rung.
+pub type Side = below | above
+
+// The controller has kept its rung for this many demands in a row, all on one side of it.
+pub data Wait { side: Side, rows: Int }
+
+// The rung that the controller is in for a demand, and how it runs the pumps there.
+pub data Response { at: Int, plan: Plan, wait: Wait? }
 
 // The rung that the controller is in as it takes demand `i`.
 spec fn rung_before(responses: [Response], i: Int) -> Int { responses.get(i - 1)?.at else 0 }
@@ -20,7 +26,13 @@ spec fn had_to_move(scale: Scale, rungs: [Rung], from: Int, to: Int, demand: F64
 }
 
 // Takes the demands in order, starting from the first rung. None may be above the top of the last.
-pub fn follow(planner: Planner, scale: Scale, rungs: [Rung], demands: [F64]) -> List<Response> {
+pub fn follow(
+  planner: Planner,
+  scale: Scale,
+  rungs: [Rung],
+  demands: [F64],
+  delay: Size = 0,
+) -> List<Response> {
   proved require every rung in rungs { rung.band.is_met(planner, scale) }
   claim result.size == demands.size
   claim every i, response in result {
@@ -39,11 +51,33 @@ pub fn follow(planner: Planner, scale: Scale, rungs: [Rung], demands: [F64]) -> 
 
   var responses = List<Response>()
   for demand in demands {
-    at = settle(scale, rungs, responses.last()?.at else 0, demand)
-    responses.push(Response { at, plan: plan_at(planner, rungs[at], demand) })
+    responses.push(respond(planner, scale, rungs, delay, responses.last(), demand))
   }
 
   responses
+}
+
+fn respond(
+  planner: Planner,
+  scale: Scale,
+  rungs: [Rung],
+  delay: Size,
+  before: Response?,
+  demand: F64,
+) -> Response {
+  from = before?.at else 0
+  to = settle(scale, rungs, from, demand)
+  if before is some(last) and to != from and demand != 0.0 {
+    side: Side = if to > from { :above } else { :below }
+    waited = if last.wait is some(wait) and wait.side == side { wait.rows } else { 0 }
+
+    // It never waits with pumps that can't deliver the demand.
+    if waited < delay and rungs[from].band.try_plan_for(planner, demand) is some(plan) {
+      return Response { at: from, plan, wait: Wait { side, rows: waited + 1 } }
+    }
+  }
+
+  Response { at: to, plan: plan_at(planner, rungs[to], demand), wait: none }
 }
 
 // Two ticks that are a whole deadband apart lie strictly between the demands.
@@ -61,6 +95,7 @@ pub proof fn never_hunts(
   rungs: [Rung],
   deadband: Int,
   demands: [F64],
+  delay: Size,
   i: Int,
   j: Int,
 ) {
@@ -68,7 +103,7 @@ pub proof fn never_hunts(
   require every rung in rungs { rung.first_tick >= 1 and rung.band.is_met(planner, scale) }
   require 0 <= i < j < demands.size
 
-  spec responses = follow(planner, scale, rungs, demands)
+  spec responses = follow(planner, scale, rungs, demands, delay)
   spec at = responses[i].at
   claim if rung_before(responses, i) < at
       and at == rung_before(responses, j)

@@ -1,10 +1,11 @@
 import random
-import ./samples { DrawnStation, fixed_pump, level_station }
+import ./controller_model { Row }
+import ./samples { DrawnStation, curved_pump, fixed_pump, level_station }
 import ./sequence
 import ./staging
 
 // The stages are 1 to 100, 70 to 200 and 170 to 300 m³/h, with one, two and three pumps.
-fn responses_to(demands: [F64]) -> List<Response> {
+fn responses_to(demands: [F64], delay: Size = 0) -> List<Response> {
   planner = Planner(level_station([fixed_pump("A"), fixed_pump("B"), fixed_pump("C")]))
   scale = Scale(100.0, 3)
   follow(
@@ -12,6 +13,7 @@ fn responses_to(demands: [F64]) -> List<Response> {
     scale,
     sequence.rungs(planner, scale, staging.stages(planner, scale), 30),
     demands,
+    delay,
   )
 }
 
@@ -41,6 +43,78 @@ test "a stopped station counts toward the average power" {
   expect average_power(plans) == plans[0].power / 2.0
 }
 
+// Each row's stage, with a "w" if it waited.
+fn trail(responses: [Response]) -> Text {
+  responses.map(each => "{each.at + 1}{if each.wait is none { "" } else { "w" }}").join(" ")
+}
+
+test "it waits for as many rows as the delay, and then moves as far as that row takes it" {
+  expect trail(responses_to([250.0, 150.0, 150.0, 10.0], 2)) == "3 3w 3w 1"
+  expect trail(responses_to([250.0, 10.0, 10.0, 150.0], 2)) == "3 3w 3w 2"
+}
+
+test "a row that isn't outside clears the count, and so does a move" {
+  expect trail(responses_to([250.0, 10.0, 170.0, 10.0, 10.0], 1)) == "3 3w 3 3w 1"
+  expect trail(responses_to([250.0, 150.0, 150.0, 10.0, 10.0], 1)) == "3 3w 2 2w 1"
+}
+
+test "the first row never waits, and nor does a demand of 0" {
+  expect trail(responses_to([250.0, 10.0, 0.0, 0.5], 9)) == "3 3w 1 1"
+}
+
+test "it moves at once if its pumps can't meet the demand, and that clears the count" {
+  expect trail(responses_to([10.0, 100.01, 10.0, 250.0, 10.0, 10.0], 1)) == "1 2 2w 3 3w 1"
+}
+
+// The stages are 1 to 46, 42 to 88 and 84 to 240 m³/h, and their pumps reach 60, 120 and 240.
+fn with_headroom(demands: [F64], delay: Size) -> List<Response> {
+  pumps = [
+    curved_pump("S", 60.0, 45.0),
+    curved_pump("M", 120.0, 65.0),
+    curved_pump("L", 240.0, 95.0),
+  ]
+  planner = Planner(level_station(pumps, 2))
+  scale = Scale(100.0, 3)
+  rungs = sequence.rungs(planner, scale, staging.stages(planner, scale), 4)
+  follow(planner, scale, rungs, demands, delay)
+}
+
+test "above its stage, it waits for just the demands that its pumps can meet" {
+  responses = with_headroom([10.0, 55.0, 59.99, 60.01], 9)
+  expect trail(responses) == "1 1w 1w 2"
+  expect responses[1..].map(each => (each.plan.running, each.plan.flow))
+    == [([0], 55.0), ([0], 59.99), ([1], 60.01)]
+}
+
+test "a row that's outside on the other side is the first of a new count" {
+  expect trail(with_headroom([60.0, 10.0, 10.0, 110.0, 110.0, 110.0], 2)) == "2 2w 2w 2w 2w 3"
+  expect trail(with_headroom([60.0, 110.0, 10.0, 110.0, 10.0, 10.0], 1)) == "2 2w 2w 2w 2w 1"
+}
+
+test "it follows the demands as the model does" (drawn: DrawnStation, part: u8, seed: u16) {
+  set_time_limit(120s)
+  planner = Planner(drawn.station())
+  scale = Scale(planner.capacity(), 2)
+  stages = staging.stages(planner, scale)
+  top = stages.last()?.last_tick else return
+  deadband = 1 + Int(part) % 8
+  rungs = sequence.rungs(planner, scale, stages, deadband)
+  runs = controller_model.sequence(planner, scale, stages, deadband)
+
+  // The demand often stays as it was, and is sometimes 0.
+  var rng = random.new(u64(seed)), demands = List<F64>(), tick = rng.below(top + 1)
+  for _ in 0..60 {
+    if rng.below(2) == 0 { tick = rng.below(top + 1) }
+    demands.push(if rng.below(20) == 0 { 0.0 } else { scale.flow(tick) })
+  }
+
+  for delay in 0..4 {
+    responses = follow(planner, scale, rungs, demands, delay)
+    expect responses.map(each => Row { at: each.at, has_waited: each.wait is not none })
+      == controller_model.follow(planner, scale, runs, demands, delay)
+  }
+}
+
 test "it turns back only after more than the deadband" (drawn: DrawnStation, part: u8, seed: u16) {
   set_time_limit(120s)
   planner = Planner(drawn.station())
@@ -58,15 +132,17 @@ test "it turns back only after more than the deadband" (drawn: DrawnStation, par
   }
 
   demands = halves.map(each => (scale.flow(each / 2) + scale.flow((each + 1) / 2)) / 2.0)
-  responses = follow(planner, scale, sequence.rungs(planner, scale, stages, deadband), demands)
-  var at = 0, direction = 0, changed_at = 0
-  for i, response in responses {
-    expect response.plan.flow >= demands[i]
-    move = (response.at - at).sign()
-    if move == 0 { continue }
-    if move == -direction { expect (halves[i] - changed_at) * move > 2 * deadband }
-    at = response.at
-    direction = move
-    changed_at = halves[i]
+  rungs = sequence.rungs(planner, scale, stages, deadband)
+  for delay in [0, 1 + rng.below(3)] {
+    var at = 0, direction = 0, changed_at = 0
+    for i, response in follow(planner, scale, rungs, demands, delay) {
+      expect response.plan.flow >= demands[i]
+      move = (response.at - at).sign()
+      if move == 0 { continue }
+      if move == -direction { expect (halves[i] - changed_at) * move > 2 * deadband }
+      at = response.at
+      direction = move
+      changed_at = halves[i]
+    }
   }
 }

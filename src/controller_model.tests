@@ -74,3 +74,42 @@ pub fn sequence(planner: Planner, scale: Scale, stages: [Stage], deadband: Int) 
 
   runs
 }
+
+// The run that the controller is in for a demand, and whether it waited there.
+pub data Row { at: Int, has_waited: Bool }
+
+// 1 if the demand is above the run, -1 if it's below and there's a lower one, and otherwise 0.
+fn side_of(scale: Scale, runs: [Run], at: Int, demand: F64) -> Int {
+  if demand > scale.flow(runs[at].up_to) { return 1 }
+  if at > 0 and demand < scale.flow(runs[at].from) { -1 } else { 0 }
+}
+
+// It keeps no count, and looks back over the rows instead.
+pub fn follow(
+  planner: Planner,
+  scale: Scale,
+  runs: [Run],
+  demands: [F64],
+  delay: Int,
+) -> List<Row> {
+  var rows = List<Row>(), at = 0, moved_at = 0
+  for i, demand in demands {
+    side = side_of(scale, runs, at, demand)
+    is_due = i - delay > moved_at
+      and every k in i - delay..i { side_of(scale, runs, at, demands[k]) == side }
+    has_waited = side != 0
+      and not is_due
+      and i > 0
+      and demand != 0.0
+      and (side < 0 or plan_for(planner, runs[at].running, demand) is not none)
+
+    while not has_waited and side_of(scale, runs, at, demand) != 0 {
+      at += side
+      moved_at = i
+    }
+
+    rows.push(Row { at, has_waited })
+  }
+
+  rows
+}
