@@ -32,7 +32,8 @@ fn main() -> u8 {
     return complain(:bad_input, "{options.file.text()}: {e.message}")
   }
 
-  report = Report(request.station, request.demands, deadband: request.deadband)
+  report =
+    Report(request.station, request.demands, deadband: request.deadband, delay: request.delay)
   io.with_stdout(add => add(report.text())) catch e {
     return complain(:output_lost, "the output is incomplete: {e}")
   }

@@ -23,10 +23,10 @@ data StageRow { stage: Stage, first_set: Plan, last_set: Plan }
 data Answer { demand: F64, advice: Advice? }
 
 // What the controller does for a demand, and the plan that it's compared with.
-data ControlRow { demand: F64, stage_at: Int, advice: Advice, cheapest: Plan }
+data ControlRow { demand: F64, stage_at: Int, has_waited: Bool, advice: Advice, cheapest: Plan }
 
 // What a deadband adds to the report.
-data Control { deadband_ticks: Int, stages: List<StageRow>, rows: List<ControlRow> }
+data Control { deadband_ticks: Int, delay: Size, stages: List<StageRow>, rows: List<ControlRow> }
 
 pub type Report {
   station: Station,
@@ -71,6 +71,7 @@ pub fn Report.new(
   demands: [F64],
   table_digits: Int = digits,
   deadband: F64? = none,
+  delay: Size = 0,
 ) -> Report {
   claim identical(result.station, station)
 
@@ -104,6 +105,7 @@ pub fn Report.new(
       staging.stages(Planner(station), result.scale),
       result.answers,
       deadband,
+      delay,
     ),
   )
 
@@ -113,7 +115,7 @@ pub fn Report.new(
   stages = cheapest.map(stage => row_for(station, scale, stage))
   answers = demands.map(demand => answer_for(planner, demand))
   cover = firm.cover(planner, scale, stages.last()?.stage.last_tick else 0, met_demands(answers))
-  control = control_for(planner, scale, cheapest, answers, deadband)
+  control = control_for(planner, scale, cheapest, answers, deadband, delay)
   Report { station, scale, stages, answers, cover, control }
 }
 
@@ -123,6 +125,7 @@ fn control_for(
   stages: [Stage],
   answers: [Answer],
   deadband: F64?,
+  delay: Size,
 ) -> Control? {
   proved require bands.is_table(stages, planner, scale)
   claim (result is none) == (stages.is_empty() or deadband is none)
@@ -134,8 +137,9 @@ fn control_for(
     flows = answers
       .filter(answer => answer.demand <= scale.flow(stages[stages.size - 1].last_tick))
       .map(answer => answer.demand)
-    settled = controller.follow(planner, scale, sequenced, flows)
+    settled = controller.follow(planner, scale, sequenced, flows, delay)
     not (scale.flow(control.deadband_ticks) < least)
+      and control.delay == delay
       and control.stages.size == sequenced.size
       and (every i, row in control.stages {
         identical(row.stage, sequenced[i].stage(planner, scale))
@@ -144,6 +148,7 @@ fn control_for(
       and every i, row in control.rows {
         identical(row.demand, flows[i])
           and row.stage_at == settled[i].at
+          and row.has_waited == (settled[i].wait is not none)
           and identical(row.advice.plan, settled[i].plan)
       }
   }
@@ -152,9 +157,10 @@ fn control_for(
   deadband_ticks = scale.ticks_to_reach(try deadband)
   rungs = sequence.rungs(planner, scale, stages, deadband_ticks)
   followed = answers.filter(answer => answer.demand <= scale.flow(top.last_tick))
-  responses = controller.follow(planner, scale, rungs, followed.map(answer => answer.demand))
+  responses = controller.follow(planner, scale, rungs, followed.map(answer => answer.demand), delay)
   Control {
     deadband_ticks,
+    delay,
     stages: rungs.map(rung => row_for(planner.station, scale, rung.stage(planner, scale))),
     rows: List.filled_by(
       followed.size,
@@ -168,6 +174,7 @@ fn control_row(station: Station, answer: Answer, response: Response) -> ControlR
   ControlRow {
     demand: answer.demand,
     stage_at: response.at,
+    has_waited: response.wait is not none,
     advice: Advice { plan, set: setting.rounded(station, answer.demand, plan) },
 
     // If the search missed a flow between two steps, the controller's is the only plan for it.
@@ -331,6 +338,10 @@ fn Report.control_sections(self, control: Control) -> Text {
   if not control.rows.is_empty() {
     text += "\nThe controller, following the demands\n\n{@control_table(control.rows)}"
     text += "\n{@comparison_lines(control.rows)}"
+    if control.delay > 0 {
+      waited = control.rows.count(row => row.has_waited)
+      text += "Rows that waited: {waited}, with a delay of {control.delay}\n"
+    }
   }
 
   text
