@@ -1045,3 +1045,27 @@ test "the first row that's shown never waits, and a count of 0 is printed" with 
       == CommandResult { exit_code: 1, stdout }
   })
 }
+
+// East delivers 167.76 m³/h, which is a little over its stage's "Up to".
+test "the controller doesn't wait with pumps that can't deliver the demand" with scenarios {
+  input = station_json([("East", east), ("South", south)], standby: 1, demands: [
+    100.0, 167.75, 167.8, 100.0,
+  ])
+  section = """
+    Demand  Stage  Delivered  Power  Pumps and their speeds
+      m³/h              m³/h     kW  %
+       100      1      167.8  19.92  East 100.00
+    167.75      1      167.8  19.92  East 100.00
+     167.8      2      203.1  20.97  South 100.00
+       100      2      203.1  20.97  South 100.00
+
+    Pump starts: 2, against 3 with the cheapest plans
+    Average power: 20.44 kW, against 20.18 kW with the cheapest plans
+    Rows that waited: 2, with a delay of 5
+
+    """
+  with_tool(() => {
+    ran = run_command("-", input: with_delay(with_deadband(input, 30.0), "5"))
+    expect ran.exit_code == 0 and ran.stdout.cut_text("following the demands\n\n").1 == section
+  })
+}

@@ -265,6 +265,41 @@ test "the controller's sections only add to the report, and are safe" (
   }
 }
 
+test "a delay changes only the last section, and its rows are safe and enough" (
+  drawn: DrawnStation,
+  parts: [u8; 10],
+) {
+  set_time_limit(120s)
+  station = drawn.station()
+  capacity = Planner(station).capacity()
+  demands = parts.map(part => capacity * (F64(part) / 250.0))
+  deadband = 0.01 + capacity * F64(parts[0] % 8) / 100.0
+  delay = 1 + Int(parts[1]) % 3
+  heading = "The controller, following the demands"
+  usual = Report(station, demands, 2, deadband).text()
+  text = Report(station, demands, 2, deadband, delay).text()
+  (listed, followed) = text.cut_text(heading)
+  expect listed == usual.cut_text(heading).0 and (followed is none) == not usual.contains(heading)
+
+  // A row is outside the stage that it shows only if it waited.
+  stages = read_printout(station, listed.cut_text("Controller sequence").1 else return).stages
+  rows = rows_of(followed else return)
+  expect rows.map(words => words[0])
+    == rows_of(usual.cut_text(heading).1 else "").map(words => words[0])
+  var waited = 0
+  for words in rows {
+    told = read_control_row(station, words)
+    expect_safe_and_enough(station, told)
+    at = (words[1].to_int() else panic("it's a stage's number")) - 1
+    (first, last) = stages[at]
+    if (at > 0 and told.flow < first.flow) or told.flow > last.flow { waited += 1 }
+    expect told.speeds.map(each => each.0)
+      == if told.flow == 0.0 { [] } else { first.speeds.map(each => each.0) }
+  }
+
+  expect text.ends_with("cheapest plans\nRows that waited: {waited}, with a delay of {delay}\n")
+}
+
 test "the controller passes over a demand above the table, even one that's met" {
   station = Station { ..level_station([adjustable_pump("A")]), lift: 40.01 }
   text = Report(station, [50.0, 99.94, 99.9], 3, 5.0).text()
@@ -272,6 +307,12 @@ test "the controller passes over a demand above the table, even one that's met" 
   expect rows_of(text).count(words => words[0] == "99.94") == 1
   expect text.cut_text("Controller sequence").1 == without.cut_text("Controller sequence").1
   expect not Report(station, [99.94], 3, 5.0).text().contains("following")
+}
+
+test "with no demands to follow, a delay adds no line" {
+  station = level_station([adjustable_pump("A")])
+  demands: List<F64> = each([], [500.0])
+  expect Report(station, demands, 3, 5.0, 2).text() == Report(station, demands, 3, 5.0).text()
 }
 
 test "a demand within the table that the search missed is compared with the controller's plan" {

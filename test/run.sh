@@ -30,7 +30,12 @@ awk 'BEGIN {
     printf "\"efficiency\": [[0, 0], [%d, 60], [%d, %d], [%d, 60]]}", size / 2, size, 74 + i, size * 1.5
   }
   print "]}"
-}' | "$PROGRAM" - > whole
+}' > large.json
+
+# It's also run with a delay, at the same time, since each run takes most of a minute.
+sed 's/"demands"/"delay": 1000, &/' large.json | "$PROGRAM" - > delayed &
+"$PROGRAM" - < large.json > whole
+wait $!
 sed '/^Controller sequence/,$d' whole > out
 sed -n '/^The controller/,$p' whole > followed
 
@@ -43,3 +48,11 @@ sed -n '/^The controller/,$p' whole > followed
 
 # The controller has a row for every demand too. They only rise, so its stage never falls.
 [ "$(awk '$5 ~ /^P[0-9]$/ && $3 >= $1 && $2 >= stage { stage = $2; print }' followed | wc -l)" -eq 1000 ]
+
+# With a delay that never runs out, it moves only when its pumps fall short. Every row still
+# delivers enough, and the other sections are the same.
+sed '/^The controller/,$d' whole > before
+sed '/^The controller/,$d' delayed | diff before -
+sed -n '/^The controller/,$p' delayed > followed
+[ "$(awk '$5 ~ /^P[0-9]$/ && $3 >= $1' followed | wc -l)" -eq 1000 ]
+tail -n 1 followed | grep -q '^Rows that waited: [1-9][0-9]*, with a delay of 1000$'
