@@ -34,8 +34,20 @@ pub fn Band.plan_for(self, planner: Planner, flow: F64) -> Plan {
   planner.candidates[@candidate].cheapest(planner.station, flow) else @last
 }
 
-// The same for a flow that may be above the band, or none if the pumps can't meet it.
+// The plan for the top of the band delivers enough, or the search finds one that does.
+pub spec fn Band.can_meet(self, planner: Planner, flow: F64) -> Bool {
+  flow <= @last.flow or planner.candidates[@candidate].cheapest(planner.station, flow) is not none
+}
+
+// Like `plan_for`, for a flow that may be above the band, or none if the pumps can't meet it.
 pub fn Band.try_plan_for(self, planner: Planner, flow: F64) -> Plan? {
+  claim (result is not none) == @can_meet(planner, flow)
+  claim every scale: Scale {
+    if @is_met(planner, scale) and result is some(plan) {
+      plan.running == @last.running and safety.is_sound(planner.station, flow, plan)
+    }
+  }
+
   if flow <= @last.flow { return @plan_for(planner, flow) }
   planner.candidates[@candidate].cheapest(planner.station, flow)
 }

@@ -9,7 +9,7 @@ import ./staging { Scale }
 pub type Side = below | above
 
 // The controller has kept its rung for this many demands in a row, all on one side of it.
-pub data Wait { side: Side, rows: Int }
+pub data Wait { side: Side, rows: Size }
 
 // The rung that the controller is in for a demand, and how it runs the pumps there.
 pub data Response { at: Int, plan: Plan, wait: Wait? }
@@ -23,6 +23,51 @@ spec fn had_to_move(scale: Scale, rungs: [Rung], from: Int, to: Int, demand: F64
     and 0 <= to < rungs.size
     and (every at in from..to { demand > scale.flow(rungs[at].band.last_tick) })
     and every at in to + 1..=from { demand < scale.flow(rungs[at].first_tick) }
+}
+
+// The side of rung `at` that the demand is outside on, if any. Nothing is below the first rung.
+spec fn side_of(scale: Scale, rungs: [Rung], at: Int, demand: F64) -> Side? {
+  rung = try rungs.get(at)
+  if demand > scale.flow(rung.band.last_tick) { return :above }
+  if at > 0 and demand < scale.flow(rung.first_tick) { :below } else { none }
+}
+
+// The rungs overlap in ticks, so this holds of their flows too. But the prover can't follow the
+// power of ten between the two, so the claims that need it say so.
+spec fn has_no_gaps(scale: Scale, rungs: [Rung]) -> Bool {
+  every i in 1..rungs.size {
+    scale.flow(rungs[i].first_tick) <= scale.flow(rungs[i - 1].band.last_tick)
+  }
+}
+
+// How many rows the controller has just waited for on this side.
+spec fn rows_waited(before: Response?, side: Side) -> Int {
+  if before?.wait is some(wait) and wait.side == side { wait.rows } else { 0 }
+}
+
+// A demand that's outside waits, and is counted, until the delay is used up. But the first doesn't,
+// nor one of 0, nor one that the pumps can't meet. Any other ends in a rung that it isn't outside.
+spec fn keeps_time(
+  planner: Planner,
+  scale: Scale,
+  rungs: [Rung],
+  delay: Int,
+  before: Response?,
+  demand: F64,
+  response: Response,
+) -> Bool {
+  if before is some(last)
+      and side_of(scale, rungs, last.at, demand) is some(side)
+      and rows_waited(before, side) < delay
+      and demand != 0.0
+      and rungs[last.at].band.can_meet(planner, demand) {
+    response.at == last.at
+      and response.wait is some(wait)
+      and wait.side == side
+      and wait.rows == rows_waited(before, side) + 1
+  } else {
+    response.wait is none and side_of(scale, rungs, response.at, demand) is none
+  }
 }
 
 // Takes the demands in order, starting from the first rung. None may be above the top of the last.
@@ -39,7 +84,13 @@ pub fn follow(
     had_to_move(scale, rungs, rung_before(result, i), response.at, demands[i])
   }
 
-  // It runs all the pumps of its rung, and they deliver the demand safely.
+  claim if has_no_gaps(scale, rungs) {
+    every i, response in result {
+      keeps_time(planner, scale, rungs, delay, result.get(i - 1), demands[i], response)
+    }
+  }
+
+  // It runs all the pumps of its rung, even as it waits, and they deliver the demand safely.
   claim every i, response in result {
     safety.is_sound(planner.station, demands[i], response.plan)
       and if demands[i] == 0.0 {
@@ -50,7 +101,14 @@ pub fn follow(
   }
 
   var responses = List<Response>()
-  for demand in demands {
+  for at, demand in demands {
+    invariant responses.size == at
+      and if has_no_gaps(scale, rungs) {
+        every i, response in responses {
+          keeps_time(planner, scale, rungs, delay, responses.get(i - 1), demands[i], response)
+        }
+      }
+
     responses.push(respond(planner, scale, rungs, delay, responses.last(), demand))
   }
 
@@ -65,6 +123,10 @@ fn respond(
   before: Response?,
   demand: F64,
 ) -> Response {
+  claim if has_no_gaps(scale, rungs) {
+    keeps_time(planner, scale, rungs, delay, before, demand, result)
+  }
+
   from = before?.at else 0
   to = settle(scale, rungs, from, demand)
   if before is some(last) and to != from and demand != 0.0 {
@@ -118,9 +180,52 @@ pub proof fn never_hunts(
   }
 }
 
+// Each of these responses leaves the controller with the demand on that side of its rung.
+spec fn is_left_outside(
+  scale: Scale,
+  rungs: [Rung],
+  demands: [F64],
+  responses: [Response],
+  side: Side,
+  first: Int,
+  count: Int,
+) -> Bool {
+  0 <= first
+    and first + count <= min(responses.size, demands.size)
+    and every i in first..first + count {
+      side_of(scale, rungs, responses[i].at, demands[i]) == side
+    }
+}
+
+// The controller is never left outside its rung, on one side, for more rows than the delay. So with
+// no delay, it's never left outside at all.
+pub proof fn never_sticks(
+  planner: Planner,
+  scale: Scale,
+  rungs: [Rung],
+  demands: [F64],
+  delay: Size,
+  side: Side,
+  first: Int,
+  count: Int,
+) {
+  require every rung in rungs { rung.band.is_met(planner, scale) }
+  require has_no_gaps(scale, rungs), count > 0
+
+  spec responses = follow(planner, scale, rungs, demands, delay)
+  claim if is_left_outside(scale, rungs, demands, responses, side, first, count) {
+    count <= rows_waited(responses[first + count - 1], side) <= delay
+  }
+
+  if count > 1 {
+    never_sticks(planner, scale, rungs, demands, delay, side, first, count - 1)
+  }
+}
+
 fn settle(scale: Scale, rungs: [Rung], start: Int, demand: F64) -> Int {
   require 0 <= start < rungs.size
   claim had_to_move(scale, rungs, start, result, demand)
+  claim if has_no_gaps(scale, rungs) { side_of(scale, rungs, result, demand) is none }
 
   var at = start
   while demand > scale.flow(rungs[at].band.last_tick) { at += 1 }
