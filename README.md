@@ -107,6 +107,33 @@ The second section takes the demands as a log, in the file's order, starting in 
 pump off. It passes over any that are above the staging table's top flow. Each demand counts equally
 in the average, so log the flows at even intervals.
 
+### Waiting before a change
+One odd reading makes the controller change stage, and change back a row later. With a `delay`, it
+keeps its stage for that many consecutive rows that are outside it on the same side, and moves at
+the next. Only the second section changes. This is the same sequence with `"delay": 1`:
+
+```
+Demand  Stage  Delivered  Power  Pumps and their speeds
+  m³/h              m³/h     kW  %
+   160      2      160.0  16.56  North 82.09
+    60      2       70.0   9.05  North 73.08
+   160      2      160.0  16.56  North 82.09
+   250      2      250.0  28.70  North 95.93
+   240      2      240.0  26.93  North 94.20
+   250      2      250.0  28.70  North 95.93
+   250      3      250.0  27.41  Jockey 84.60, South 100.00
+   330      4      330.0  37.92  North 84.92, South 100.00
+   160      4      265.1  31.16  North 76.99, South 100.00
+
+Pump starts: 4, against 6 with the cheapest plans
+Average power: 24.78 kW, against 22.54 kW with the cheapest plans
+Rows that waited: 4, with a delay of 1
+```
+
+The first row never waits, and nor does a demand of 0. **Nor does a demand that the stage's pumps
+can't meet,** such as the 330 above, since every row has to deliver its demand. So a high reading
+can still start a pump, where a real timer would have left the station short for a while.
+
 ## The station file
 It's JSON, and [examples/riverside.json](examples/riverside.json) is one to copy. Flows are in m³/h
 and pressures in metres of head (1 bar is 10.2 m). A curve is a list of `[flow, value]` points, in
@@ -119,6 +146,7 @@ order of flow.
 | `standby` | How many pumps in service must stay off. |
 | `demands` | The flows to answer for. |
 | `deadband` | How far the demand has to come back before a controller switches back. It's above 0, and is rounded up to the table's step. Optional. |
+| `delay` | How many rows the controller waits before it changes stage. It's a whole number from 0 up, and above 0 it needs a `deadband`. Optional. |
 | `pumps` | The pumps, each with the fields below. |
 | `name` | What to call the pump. |
 | `head` | Its pressure curve at 100% speed. It has to fall, so leave out any points before a hump. |
@@ -168,9 +196,17 @@ program runs, and the choice among those plans is proved. The proofs cover runs 
 - Before they overlap, no stage is left narrow but the last, and that only if it's the only one or
   no plan is found for the pumps below to meet its top flow.
 - The controller has a row for each demand up to the table's top flow, in order. It runs all its
-  stage's pumps and delivers at least the demand, or runs none for a demand of 0.
+  stage's pumps and delivers at least the demand, or runs none for a demand of 0. That includes the
+  rows that wait.
 - If one demand moves the controller into a stage and another moves it out the way it came, one is
-  above that overlap and the other below it. So they differ by more than the deadband.
+  above that overlap and the other below it. So they differ by more than the deadband, whatever the
+  delay.
+- These two take it as given that a higher step of the table is never a lower flow:
+  - A row waits exactly when it's outside the stage, the count for that side is under the delay, it
+    isn't the first row or a demand of 0, and a plan is found for the stage's pumps to meet it. Any
+    other row clears the count, and ends in the nearest stage that it isn't outside.
+  - The controller is never left outside its stage, on one side, for more rows in a row than the
+    delay. With no delay, it's never left outside.
 
 **Checked on every plan that a combination offers, even one that loses,** by code apart from the
 search. The program stops before it prints anything if this fails:
@@ -195,8 +231,9 @@ plan's own speeds are printed in full. The check shares the reading of the curve
   These are compared with planning the station afresh after each loss.
 - Which narrow stage is dropped first, who takes its flows, and how far an "Up to" rises. These are
   compared with a separate model that goes a step at a time.
-- That the controller moves as far as it has to, that its plan is its pumps' cheapest, and the
-  starts and averages.
+- That the controller's plan is its pumps' cheapest, the starts and averages, and the total of rows
+  that waited. Its stages and waits are also compared with a separate model.
+- That a delay changes no other section of the report.
 - Reading the file, the size of the table's step, the exit code, and turning the report into text.
   That includes the "Delivered" columns, and printing a firm demand in place of the firm capacity.
   The tests read the printed text back, and set the model to every speed in it.
