@@ -164,10 +164,16 @@ second, and twelve take a minute or two. Equal pumps take several times as long,
 do curves with many points: five pumps with a hundred points each take 10 to 20 seconds.
 
 ## What's proved, checked and tested
-The search for a combination's speeds isn't proved. Each plan that it finds is checked as the
-program runs, and the choice among those plans is proved. The proofs cover runs that finish.
+A *combination* is a set of pumps, and a *plan* gives their speeds for a flow. The search for each
+combination's plan isn't proved. Each plan that it finds is checked as the program runs, and the
+choice among those plans is proved. So it's only tested that no cheaper plan exists, and that an
+unmet demand really can't be met.
 
-**Proved:**
+The proofs cover runs that finish, from after the file is read to before the report is turned into
+text. They count the tables' flows in *steps*, which are 0.1 m³/h in the example. That the steps are
+evenly spaced, rising flows is only tested.
+
+**Proved, about the demands and the staging table:**
 - Every combination that the operator allows is tried. None that's tried has a pump that's out of
   service, or leaves fewer pumps in service off than the standby count.
 - A demand's plan is one of those found for the combinations. It's within 0.01% of the least power
@@ -176,37 +182,41 @@ program runs, and the choice among those plans is proved. The proofs cover runs 
   within the capacity that the search found. Every demand is answered, in the file's order.
 - The staging table's stages start at its first step, follow one another with no gap or overlap, and
   don't stop a whole step short of that capacity.
-- At every step of those stages, the pumps have a checked plan for that flow, which wins by the same
-  rule as a demand's. But each combination's plan may have been found for a lower flow. So the table
-  agrees with the demands as long as the search never finds more flow to be cheaper, which is only
-  tested.
-- Every speed in the report, for a demand or for either end of a stage, belongs to a plan that
-  passed the check below, with the chosen pumps, and with a flow and power within 0.5% of the chosen
-  plan's. That includes the controller's two sections.
-- Every loss is tried, and each is of as many pumps in service as the standby count.
+- At every step, the stage's pumps have a checked plan, which wins by the same rule as a demand's.
+  But the plans that are compared may have been found for lower flows, so it's only tested that a
+  demand on that step gets the same pumps. A demand between two steps may get others.
+- Every speed in the report, including the controller's, belongs to a plan that passed the check
+  below. It has the chosen pumps, and a flow and power within 0.5% of the chosen plan's.
+
+**Proved, about firm flows:**
+- Every *loss* is tried, which is every way for as many pumps in service as the standby count to
+  fail together.
 - A met demand is found firm exactly when every loss leaves a combination that has a plan for it.
 - Every step is firm up to the one that's found as the firm capacity. If the table has a next step,
   the loss that's named leaves no combination with a plan for it.
 - Whichever pumps in service are lost, up to the standby count, a firm flow has a plan without them
   that passed the check below. That plan's speeds aren't rounded.
-- The controller sequence starts and ends where the staging table does. Each "From" but the first is
-  a whole deadband under the "Up to" below it, and the deadband is never rounded down.
+
+**Proved, about the controller:**
+- The sequence starts and ends where the staging table does. Each "From" but the first is a whole
+  deadband under the "Up to" below it, and the deadband is never rounded down.
 - For any flow up to its "Up to", a stage's pumps have a plan that delivers at least that much, and
   that passed the check below. So it keeps their limits, and leaves the standby pumps off.
-- Before they overlap, no stage is left narrow but the last, and that only if it's the only one or
-  no plan is found for the pumps below to meet its top flow.
-- The controller has a row for each demand up to the table's top flow, in order. It runs all its
-  stage's pumps and delivers at least the demand, or runs none for a demand of 0. That includes the
-  rows that wait.
-- If one demand moves the controller into a stage and another moves it out the way it came, one is
-  above that overlap and the other below it. So they differ by more than the deadband, whatever the
-  delay.
-- These two take it as given that a higher step of the table is never a lower flow:
-  - A row waits exactly when it's outside the stage, the count for that side is under the delay, it
-    isn't the first row or a demand of 0, and a plan is found for the stage's pumps to meet it. Any
-    other row clears the count, and ends in the nearest stage that it isn't outside.
-  - The controller is never left outside its stage, on one side, for more rows in a row than the
-    delay. With no delay, it's never left outside.
+- Before they overlap, only the last stage can be narrower than the deadband. It's then the only
+  stage, or no plan was found for the pumps below to meet its top flow. That the wider stages are
+  all kept is only tested.
+- The controller has a row for each demand up to the table's top flow, in order. Each row, even one
+  that waits, runs all its stage's pumps and delivers at least the demand. A demand of 0 runs none.
+- If one demand moves the controller into a stage and another moves it back out the way it came, the
+  two differ by more than the deadband, whatever the delay.
+- A row waits exactly when all of these hold:
+  - Its demand is outside the stage, and isn't 0.
+  - It isn't the first row.
+  - Fewer rows than the delay have just waited on that side.
+  - A plan is found for the stage's pumps to meet it.
+- Any other row clears the count of waits, and ends in the nearest stage that it isn't outside.
+- The controller is never left outside its stage, on one side, for more consecutive rows than the
+  delay. With no delay, it's never left outside.
 
 **Checked on every plan that a combination offers, even one that loses,** by code apart from the
 search. The program stops before it prints anything if this fails:
@@ -229,8 +239,8 @@ plan's own speeds are printed in full. The check shares the reading of the curve
 - That the table agrees with the demands, and which of two tied combinations of one size wins.
 - That no higher step is firm after one that isn't, and which of two equally bad losses is named.
   These are compared with planning the station afresh after each loss.
-- Which narrow stage is dropped first, who takes its flows, and how far an "Up to" rises. These are
-  compared with a separate model that goes a step at a time.
+- That only narrow stages are dropped, which goes first, who takes its flows, and how far an "Up to"
+  rises. These are compared with a separate model that goes a step at a time.
 - That the controller's plan is its pumps' cheapest, the starts and averages, and the total of rows
   that waited. Its stages and waits are also compared with a separate model.
 - That a delay changes no other section of the report.
