@@ -56,3 +56,53 @@ README.md or NOTES.md already names the first three.
 4. **A demand between two steps can get pumps that neither step has,** where NOTES.md says that it
    gets either neighbor's. Two generated stations did so, each where a fixed-speed pump tied with an
    adjustable twin for less than a step. The power was the same, so only the wording is off.
+
+## 2027-01-07, a second review, at 400d885
+One small new bug, in how a small pump's power is printed. No panic or wrong choice of pumps was
+found, outside the gaps that README.md names. The code is as it was at the first review, and its
+bug is still there: the year's log took 210 s and 734 MB.
+
+### Tried
+- 800 generated stations of five to seven pumps and 6,000 of two or three, about 4,400 of them with
+  stages, against a new model. Their pumps ran from about 0.1 to 10,000 m³/h, with speeds from 0 to
+  120%. The model was set to every printed speed. At 240 demands each, it looked for plans 0.1%
+  cheaper, the controller's too, and for flows wrongly called unmet or not firm.
+- 422 stations with every step of the table as a demand, which always got its stage's pumps. They
+  were run again with the pumps shuffled and the broken ones left out, and afresh after each loss.
+  For 234, the controller sequence was rebuilt from NOTES.md, and matched to within two steps.
+- 8,000 stations with extreme values: nearly level head curves, cliffs in any curve, a lift or a
+  minimum flow exactly on a listed point, and the least and largest speeds and deadbands. One got a
+  dearer plan, at a made-up spike of efficiency, which is the search's known gap.
+- Times for up to eight equal pumps, curves read to a whole percent, 5,000 friction points, 60 broken
+  pumps, and 38 of 40 on standby. The slowest took 72 s, for six equal pumps with a hundred points
+  each. README.md warns of both.
+- A byte order mark, CRLF, Latin-1, nulls, numbers too large or small for a float, one station
+  inside another, deep nesting, a pipe or a folder as the file, and closed input and output.
+
+### Bug: a jockey pump's power is printed 18% too low
+**Input.** A small pump beside a large one, in a station that peaks at over 100 kW:
+
+    {"lift": 28, "friction": [[900, 8]], "standby": 0, "demands": [2], "pumps": [
+      {"name": "Jockey", "min_flow": 1, "speed": {"min": 60, "max": 100},
+       "head": [[0, 52], [5, 40], [7.5, 25]], "efficiency": [[0, 0], [2.5, 62], [5, 70], [7.5, 60]]},
+      {"name": "Main", "min_flow": 200, "speed": {"min": 60, "max": 100},
+       "head": [[0, 52], [800, 40], [1200, 25]], "efficiency": [[0, 0], [800, 78], [1200, 60]]}]}
+
+**Right answer.** About 0.244 kW, which is what the station takes at the printed speed of 76.44.
+README.md says of the printed figures that "the station's flow and power are within 0.5% of them".
+With Main out of service, the same plan is printed as 0.2435 kW.
+
+**What it did.** It printed 0.2 kW. The pump and its speed are right, so this only misleads someone
+who costs the low flows from the report.
+
+### For the owner to decide
+1. **A pump that's smaller than one step gets no stage of its own.** In the file above, multiply
+   Main's flows and the friction's flow by 15, and add `"deadband": 100`. The step is then 10 m³/h,
+   and the table's only stage is Main, from 540.3 kW. The Demands table meets 2 m³/h with Jockey, at
+   0.2 kW, while the controller runs Main for it and delivers 3,000. README.md allows that a demand
+   between steps may get other pumps, but doesn't say that the power can differ this much. It takes
+   a station over a thousand times the size of the pump.
+2. **A wide deadband can make both the starts and the power worse.** Give the example the 96 demands
+   `250 + round(150 * sin(2πi / 96))`. A deadband of 120 gives 2 starts and 29.77 kW. One of 150
+   gives 3 starts and 38.81 kW, since the two-pump stage is dropped and three pumps take its flows.
+   This follows the rules in NOTES.md.
