@@ -1069,3 +1069,64 @@ test "the controller doesn't wait with pumps that can't deliver the demand" with
     expect ran.exit_code == 0 and ran.stdout.cut_text("following the demands\n\n").1 == section
   })
 }
+
+// Neither pump can run alone, and together they can only from 149.3 to 151.2 m³/h.
+fn narrow_json(top_speed: Int, demands: [F64]) -> Text {
+  a = """
+    "min_flow": 20, "speed": \{"min": 30, "max": {top_speed}},
+    "head": [[0, 150], [200, 100]], "efficiency": [[0, 0], [200, 75]]
+    """
+  b = `"min_flow": 5, "head": [[0, 187.1], [30, 8.4]], "efficiency": [[0, 0], [30, 70]]`
+  station_json([("A", a), ("B", b)], 0, demands, lift: 0, friction: "[[100, 10], [200, 80]]")
+}
+
+test "a narrow range of flows has a stage, and serves a smaller demand" with scenarios {
+  stdout = """
+    Staging table, with 0 pumps on standby
+
+    Stage  From  Up to       Delivered           Power  Pumps and their speeds
+           m³/h   m³/h            m³/h              kW  %
+        1   0.1  151.2  149.3 to 151.2  22.00 to 23.06  A 62.20 to 63.26, B 100.00
+
+    Demands
+
+    Demand  Delivered   Head  Power  Pump   Speed   Flow  Efficiency  Power
+      m³/h       m³/h      m     kW             %   m³/h           %     kW
+       140      149.3  38.69  22.00  A      62.20  124.4        75.0  17.48
+                                     B     100.00   24.9        58.1   4.52
+       150      150.0  39.17  22.38  A      62.59  125.2        75.0  17.81
+                                     B     100.00   24.8        57.9   4.57
+
+    """
+  with_tool(() => {
+    expect run_command("-", input: narrow_json(99, [140.0, 150.0])) == CommandResult { stdout }
+  })
+}
+
+test "it's found with no demand in it, whatever the top speed" with scenarios {
+  stdout = """
+    Staging table, with 0 pumps on standby
+
+    Stage  From  Up to       Delivered           Power  Pumps and their speeds
+           m³/h   m³/h            m³/h              kW  %
+        1   0.1  151.2  149.3 to 151.2  22.00 to 23.06  A 62.20 to 63.26, B 100.00
+
+    Demands
+
+    Demand  Delivered   Head  Power  Pump   Speed   Flow  Efficiency  Power
+      m³/h       m³/h      m     kW             %   m³/h           %     kW
+       140      149.3  38.69  22.00  A      62.20  124.4        75.0  17.48
+                                     B     100.00   24.9        58.1   4.52
+
+    Demands that can't be met
+
+    152 m³/h: the allowed combinations reach only 151.2 m³/h
+
+    """
+  with_tool(() => {
+    for top_speed in 64..=120 {
+      expect run_command("-", input: narrow_json(top_speed, [140.0, 152.0]))
+        == CommandResult { exit_code: 1, stdout }
+    }
+  })
+}
