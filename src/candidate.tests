@@ -1,7 +1,7 @@
 import ./curve { Curve }
 import ./pump { Pump }
 import ./samples {
-  adjustable_pump, fixed_pump, is_near, level_station, measured_station, steep_station,
+  DrawnGraze, adjustable_pump, fixed_pump, is_near, level_station, measured_station, steep_station,
 }
 
 fn delivered(station: Station, running: [Int], demand: F64) -> F64 {
@@ -79,6 +79,12 @@ test "a window at the corner between two of a pump's limits is found" {
   expect plan.for_flow(station, [0], 11.0) is not none
   expect Candidate(station, [0]).capacity() >= 11.0
   expect Candidate(station, [0]).cheapest(station, 6.0) is not none
+}
+
+test "pumps that can only just run, anywhere on a steep main, are found to" (drawn: DrawnGraze) {
+  (station, flow) = drawn.station()
+  expect plan.for_flow(station, [0, 1], flow) is not none
+  expect Candidate(station, [0, 1]).capacity() >= flow
 }
 
 // A fuzzer found this. The table then disagreed with the answer for a demand of 20.

@@ -85,6 +85,16 @@ pub fn Report.new(
       and identical(answer.advice?.plan, Planner(station).best(demands[i]))
   }
 
+  // If it meets a flow, it meets every smaller demand, and it has stages unless the flow is under
+  // the table's first step.
+  claim every met in result.answers {
+    if met.advice is not none and met.demand > 0.0 {
+      (every other in result.answers {
+        if other.demand <= met.demand { other.advice is not none }
+      }) and if 0.0 < result.scale.flow(1) <= met.demand { not result.stages.is_empty() }
+    }
+  }
+
   // Its cover is for that table, and for the demands that are met.
   claim identical(
     result.cover,

@@ -1,8 +1,11 @@
+import ./curve { Curve }
 import ./model
+import ./plan { for_flow }
 import ./pump { Pump }
 import ./samples {
   DrawnStation, adjustable_pump, curved_pump, fixed_pump, is_near, level_station, tight_station,
 }
+import ./search
 
 test speed_text {
   62.5        => "62.50"
@@ -323,4 +326,37 @@ test "a demand within the table that the search missed is compared with the cont
     else panic("there are stages")
   [row] = control.rows else panic("it's under the top flow")
   expect row.advice.plan.flow == 50.5 and row.cheapest == row.advice.plan
+}
+
+// The pumps can run only near 150 m³/h. With less friction, that range narrows to nothing.
+fn narrow_station(friction: F64) -> Station {
+  a = Pump {
+    ..adjustable_pump("A"),
+    head: Curve.through([(0.0, 150.0), (200.0, 100.0)]),
+    min_speed: 30.0,
+  }
+
+  b = Pump { ..fixed_pump("B"), head: Curve.through([(0.0, 187.1), (30.0, 8.4)]), min_flow: 5.0 }
+  points = [(100.0, 10.0 * friction), (200.0, 80.0 * friction)]
+  Station { pumps: [a, b], standby: 0, lift: 0.0, friction: points }
+}
+
+fn least_friction_for(flow: F64) -> F64 {
+  search.farthest(
+    1.1,
+    0.9,
+    friction => for_flow(narrow_station(friction), [0, 1], flow) is not none,
+  )
+}
+
+test "a demand that's met in a range too narrow to find has a stage, and serves smaller ones" {
+  flow = search.lowest(149.3, 150.0, 151.2, each => least_friction_for(each))
+  station = narrow_station(least_friction_for(flow))
+  expect Planner(station).capacity() == 0.0
+
+  demands = [140.0, flow, 0.0, 1e-6]
+  printout = read_printout(station, Report(station, demands).text())
+  expect printout.met.map(told => told.flow) == demands
+  expect printout.stages.size == 1
+  for told in printout.met { expect_safe_and_enough(station, told) }
 }

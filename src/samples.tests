@@ -196,6 +196,54 @@ pub fn DrawnStation.station(self) -> Station {
   Station { pumps, standby: @standby % (in_service + 1), lift: 45.0 - 5.0 * F64(@lift), friction }
 }
 
+// A steep main that grazes the most or the least that two pumps deliver. It's drawn through two
+// close points where the pumps can just run, with the adjustable one at an end of its curve.
+pub data DrawnGraze {
+  is_at_start: Bool,  // Of the adjustable pump's curve.
+  size: Digit,
+  top_speed: Digit,
+  helper_size: Digit,
+  helper_bow: Digit,
+  helper_flow: Digit,
+  narrowness: Digit,
+}
+
+// The station, and the lower of those two flows.
+pub fn DrawnGraze.station(self) -> (Station, F64) {
+  size = 200.0 + 30.0 * F64(@size)
+  main_pump = Pump {
+    ..adjustable_pump("A"),
+    head: Curve.through([(size, 100.0), (2.0 * size, 80.0)]),
+    efficiency: Curve.through([(size, 70.0), (2.0 * size, 75.0)]),
+    min_speed: 30.0,
+    max_speed: 100.0 + 7.0 * F64(@top_speed),
+  }
+
+  // The helper has a fixed speed. Its curve may bow either way.
+  width = 20.0 + 3.0 * F64(@helper_size)
+  bow = if @is_at_start { 22.0 + F64(@helper_bow) } else { 40.0 + 2.0 * F64(@helper_bow) }
+  helper = Pump {
+    ..fixed_pump("B"),
+    head: Curve.through([(0.0, 70.0), (width, bow), (2.0 * width, 15.0)]),
+    min_flow: 1.0,
+  }
+
+  rated_flow = if @is_at_start { size } else { 2.0 * size }
+  helper_flow = width * (0.6 + 0.1 * F64(@helper_flow))
+  [low, high] = [helper_flow, helper_flow * (1.0 - (0.4).powi(@narrowness + 2))].map(flow => {
+    head = helper.head.at(flow)
+    (flow + rated_flow * (head / main_pump.head.at(rated_flow)).sqrt(), head)
+  }) else panic("there are two")
+
+  // Friction is straight against the square of the flow, and its listed points are far off.
+  slope = (high.0 * high.0 - low.0 * low.0) / (high.1 - low.1)
+  friction = [0.7 * low.1, 3.0 * low.1].map(head => {
+    ((low.0 * low.0 + slope * (head - low.1)).sqrt(), head)
+  })
+
+  (Station { pumps: [main_pump, helper], standby: 0, lift: 0.0, friction }, low.0)
+}
+
 fn points_json(points: [Point]) -> Text {
   "[" + points.map(((flow, value)) => "[{flow}, {value}]").join(", ") + "]"
 }
