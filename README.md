@@ -235,6 +235,7 @@ plan's own speeds are printed in full. The check shares the reading of the curve
   true capacity, before or after a loss. It's compared with a separate model on generated stations
   of up to four pumps, where no setting of the pumps may beat it by 0.05%. On pairs of pumps with
   many noisy readings, neither another share of the flow nor a higher flow may beat it by that much.
+  On steep mains that are drawn to graze what two pumps deliver, it has to find the range.
 - That the check refuses a wrong plan, the reading of the curves, and where the station settles.
 - That the table agrees with the demands, and which of two tied combinations of one size wins.
 - That no higher step is firm after one that isn't, and which of two equally bad losses is named.
@@ -248,7 +249,12 @@ plan's own speeds are printed in full. The check shares the reading of the curve
   That includes the "Delivered" columns, and printing a firm demand in place of the firm capacity.
   The tests read the printed text back, and set the model to every speed in it.
 
-The search samples the curves, more finely where they bend or have close points. It can still miss a
-narrow range of flows, or a dip in power that's narrower than about a thousandth of the flow. A
-demand may then get a dearer plan or none, or be listed as not firm, and the table may disagree with
-it.
+The search samples the curves, more finely where they bend or have close points, and where the main
+comes close to what the pumps can deliver. It can still miss:
+- A range of flows that's narrower than a millionth of the flow, or one where the pumps only come
+  within a few billionths of their limits. That's where the main just touches the most or the least
+  that they deliver. Pumps that settle at a single flow, as fixed-speed ones do, aren't missed.
+- A dip in power that's narrower than about a thousandth of the flow.
+
+A demand may then get a dearer plan or none, or be listed as not firm, and the table may disagree
+with it.

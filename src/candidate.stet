@@ -105,15 +105,30 @@ fn limit_flows(station: Station, running: [Int]) -> List<F64> {
   span = flows_with_a_shared_head(station, running) else return []
   steps = search.evenly_spaced(span.low, span.high, scan_steps)
   probes = (steps + bends(station, running, span)).sorted_by(flow => flow)
-  slow_enough =
-    search.changes(probes, flow => reach(station, running, flow) is some(it) and it.low <= flow)
-  fast_enough =
-    search.changes(probes, flow => reach(station, running, flow) is some(it) and it.high >= flow)
+
+  // On a main that steepens, a pump at an end of its curves takes a growing share of the flow as
+  // the others fall back. So the pumps may be able to run between two probes, and at neither.
+  low_probes = search.refined(probes, flow => {
+    reaches(station, running, flow).map(ranges => ranges.map(range => range.low / flow))
+  })
+
+  high_probes = search.refined(probes, flow => {
+    reaches(station, running, flow).map(ranges => ranges.map(range => range.high / flow))
+  })
+
+  slow_enough = search.changes(low_probes, flow => {
+    reaches(station, running, flow) is some(ranges) and ranges.sum(range => range.low) <= flow
+  })
+
+  fast_enough = search.changes(high_probes, flow => {
+    reaches(station, running, flow) is some(ranges) and ranges.sum(range => range.high) >= flow
+  })
+
   (slow_enough + fast_enough + [span.low, span.high]).sorted_by(flow => flow)
 }
 
-// The flows within `span` at which friction or a pump's limit changes its pace. There, the main may
-// outrun the pumps or fall back within their reach.
+// The flows within `span` at which friction or a pump's limit changes its pace. Between two of
+// them, a pump's least or most flow, as a share of the station's, only rises or only falls.
 fn bends(station: Station, running: [Int], span: Range) -> List<F64> {
   var flows = station.friction.map(((flow, _)) => flow)
   for at in running {
@@ -144,18 +159,20 @@ fn flows_with_a_shared_head(station: Station, running: [Int]) -> Range? {
   if low <= high { Range { low, high } } else { none }
 }
 
-// The least and the most that the pumps deliver against the head that `flow` needs.
-fn reach(station: Station, running: [Int], flow: F64) -> Range? {
+// The least and the most that each pump delivers against the head that `flow` needs.
+fn reaches(station: Station, running: [Int], flow: F64) -> List<Range>? {
   head = station.outlet_head(flow)
-  var total = Range { low: 0.0, high: 0.0 }
+  var found = List<Range>()
   for at in running {
     pump = station.pumps[at]
     range = try pump.rated_flows(head)
-    total.low += pump.duty(head, range.low).flow
-    total.high += pump.duty(head, range.high).flow
+    found.push(Range {
+      low: pump.duty(head, range.low).flow,
+      high: pump.duty(head, range.high).flow,
+    })
   }
 
-  total
+  found
 }
 
 // The flows from `low` to `high` that take less power than those on either side.

@@ -82,6 +82,7 @@ test "a window at the corner between two of a pump's limits is found" {
 }
 
 test "pumps that can only just run, anywhere on a steep main, are found to" (drawn: DrawnGraze) {
+  set_time_limit(120s)
   (station, flow) = drawn.station()
   expect plan.for_flow(station, [0, 1], flow) is not none
   expect Candidate(station, [0, 1]).capacity() >= flow

@@ -210,7 +210,7 @@ pub data DrawnGraze {
 
 // The station, and the lower of those two flows.
 pub fn DrawnGraze.station(self) -> (Station, F64) {
-  size = 200.0 + 30.0 * F64(@size)
+  size = 400.0 + 30.0 * F64(@size)
   main_pump = Pump {
     ..adjustable_pump("A"),
     head: Curve.through([(size, 100.0), (2.0 * size, 80.0)]),
@@ -219,9 +219,10 @@ pub fn DrawnGraze.station(self) -> (Station, F64) {
     max_speed: 100.0 + 7.0 * F64(@top_speed),
   }
 
-  // The helper has a fixed speed. Its curve may bow either way.
-  width = 20.0 + 3.0 * F64(@helper_size)
-  bow = if @is_at_start { 22.0 + F64(@helper_bow) } else { 40.0 + 2.0 * F64(@helper_bow) }
+  // The helper has a fixed speed, and its curve may bow either way. It's small enough that the two
+  // deliver more as the head rises, or the main would have to fall.
+  width = 10.0 + 2.0 * F64(@helper_size)
+  bow = if @is_at_start { 32.0 + F64(@helper_bow) } else { 44.0 + F64(@helper_bow) }
   helper = Pump {
     ..fixed_pump("B"),
     head: Curve.through([(0.0, 70.0), (width, bow), (2.0 * width, 15.0)]),
