@@ -28,6 +28,8 @@
     by more than the deadband.
 13. A delay changes only the section "The controller, following the demands", and a delay of 0
     changes nothing.
+14. If a report meets a demand, it has stages, and meets every smaller demand too. That's for a
+    demand above 0, since one of 0 is met even where no pump can run.
 
 ## Other rules
 - A demand means "at least this much, continuously", and plans are compared in kW. There's no limit
@@ -45,6 +47,7 @@
   wins.
 - The staging table runs up to the station's capacity, whatever the demands. Its step is the fourth
   digit of that capacity, and a demand between two steps may get either neighbor's combination.
+- If a demand is met above the capacity that the search found, the capacity rises to that demand.
 - Printed speeds are in hundredths of a percent, rounded up where that's safe. Otherwise they're
   moved a little either way, or get more places, until the station settles with every pump within
   its limits and its curves, the demand met, and the flow and power within 0.5% of the plan's.

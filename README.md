@@ -180,6 +180,8 @@ evenly spaced, rising flows is only tested.
   among them, and no other within that 0.01% has fewer pumps.
 - A demand goes unmet only if no combination found a plan for it, and never if it's above 0 and
   within the capacity that the search found. Every demand is answered, in the file's order.
+- If a demand above 0 is met, so is every smaller one, whatever the search missed. The table then
+  has stages. That rests on its first step being within the capacity, which is only tested.
 - The staging table's stages start at its first step, follow one another with no gap or overlap, and
   don't stop a whole step short of that capacity.
 - At every step, the stage's pumps have a checked plan, which wins by the same rule as a demand's.

@@ -51,9 +51,34 @@ pub fn Candidate.new(station: Station, running: [Int]) -> Candidate {
   Candidate { running, stops: flows.filter_map(flow => checked_plan(station, running, flow)) }
 }
 
+// The same, but it also keeps any plan that it has for just one of these flows.
+pub fn Candidate.with_stops_at(self, station: Station, flows: [F64]) -> Candidate {
+  claim result.running == @running
+  claim if @is_checked(station) {
+    result.is_checked(station)
+      and (every stop in @stops { stop.flow <= result.capacity() })
+      and every flow in flows {
+        if result.cheapest(station, flow) is not none { flow <= result.capacity() }
+      }
+  }
+
+  added = flows.filter_map(flow => checked_plan(station, @running, flow))
+  prove every flow in flows {
+    if checked_plan(station, @running, flow) is not none {
+      any stop in added { stop.flow >= flow }
+    }
+  }
+
+  Candidate { running: @running, stops: @stops + added }
+}
+
 // The most that these pumps deliver together, or 0 if they can't run together at all.
 pub fn Candidate.capacity(self) -> F64 {
   claim every stop in @stops { not (stop.flow > result) }
+  claim every station: Station {
+    if @is_checked(station) { not result.is_nan() }
+  }
+
   claim if result > 0.0 {
     any stop in @stops { stop.flow == result }
   }
@@ -69,6 +94,9 @@ pub fn Candidate.cheapest(self, station: Station, demand: F64) -> Plan? {
 
   claim if @capacity() > 0.0 and demand <= @capacity() { result is not none }
   claim if (any stop in @stops { stop.flow >= demand }) { result is not none }
+  claim if result is not none and checked_plan(station, @running, demand) is none {
+    any stop in @stops { stop.flow >= demand }
+  }
 
   // Neither delivering the demand exactly, nor any stop that delivers enough, takes less power.
   claim power_of(result) <= power_of(checked_plan(station, @running, demand))

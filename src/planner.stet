@@ -17,18 +17,44 @@ pub type Planner { pub readonly station: Station, pub readonly candidates: List<
     }
   }
 
-pub fn Planner.new(station: Station) -> Planner {
+// A demand may land in a range of flows that's too narrow for the search. Its plans are then kept,
+// so that they serve the smaller flows too.
+pub fn Planner.new(station: Station, demands: [F64] = []) -> Planner {
   claim identical(result.station, station)
-
-  Planner {
-    station,
-    candidates: combinations.all(station).map(running => Candidate(station, running)),
+  claim every demand in demands {
+    if demand > 0.0 and result.best(demand) is not none { demand <= result.capacity() }
   }
+
+  searched = combinations.all(station).map(running => Candidate(station, running))
+  reach = searched.map(each => each.capacity()).max() else 0.0
+  beyond = demands.filter(demand => demand > reach)
+  planner = Planner {
+    station,
+    candidates: searched.map(each => each.with_stops_at(station, beyond)),
+  }
+
+  prove not reach.is_nan()
+  prove if reach > 0.0 {
+    any each in planner.candidates { reach <= each.capacity() }
+  }
+
+  prove if reach > 0.0 { reach <= planner.capacity() }
+  prove every demand in demands {
+    if demand > reach { beyond.has(demand) }
+  }
+
+  prove every demand in beyond {
+    every each in planner.candidates {
+      if each.cheapest(station, demand) is not none { demand <= each.capacity() }
+    }
+  }
+
+  planner
 }
 
 // The most that the station delivers with its standby pumps off.
 pub fn Planner.capacity(self) -> F64 {
-  claim every each in @candidates { not (each.capacity() > result) }
+  claim every each in @candidates { each.capacity() <= result }
 
   @candidates.map(each => each.capacity()).max() else 0.0
 }
@@ -40,7 +66,7 @@ pub fn Planner.best(self, demand: F64) -> Plan? {
 
   // A demand goes unmet only if no combination has a plan for it, and never within the capacity.
   claim (result is none) == every each in @candidates { each.cheapest(@station, demand) is none }
-  claim if 0.0 < demand <= @capacity() { result is not none }
+  claim if @capacity() > 0.0 and demand <= @capacity() { result is not none }
 
   // It's the best of the combinations' plans, so none of them would save more than a tie.
   claim if result is some(plan) {

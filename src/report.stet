@@ -78,28 +78,32 @@ pub fn Report.new(
   // It has the planner's stages, and its answer for each demand, in order.
   claim identical(
     result.stages.map(row => row.stage),
-    staging.stages(Planner(station), result.scale),
+    staging.stages(Planner(station, demands), result.scale),
   )
   claim result.answers.size == demands.size and every i, answer in result.answers {
     identical(answer.demand, demands[i])
-      and identical(answer.advice?.plan, Planner(station).best(demands[i]))
+      and identical(answer.advice?.plan, Planner(station, demands).best(demands[i]))
   }
 
-  // If it meets a flow, it meets every smaller demand, and it has stages unless the flow is under
-  // the table's first step.
+  // If it meets a flow, it meets every smaller demand, and has a capacity. It then has stages, so
+  // long as the first step is within that capacity, which the prover can't work out from a
+  // logarithm.
+  spec capacity = Planner(station, demands).capacity()
   claim every met in result.answers {
     if met.advice is not none and met.demand > 0.0 {
-      (every other in result.answers {
+      met.demand <= capacity and every other in result.answers {
         if other.demand <= met.demand { other.advice is not none }
-      }) and if 0.0 < result.scale.flow(1) <= met.demand { not result.stages.is_empty() }
+      }
     }
   }
+
+  claim if 0.0 < result.scale.flow(1) <= capacity { not result.stages.is_empty() }
 
   // Its cover is for that table, and for the demands that are met.
   claim identical(
     result.cover,
     firm.cover(
-      Planner(station),
+      Planner(station, demands),
       result.scale,
       result.stages.last()?.stage.last_tick else 0,
       result.answers.filter(answer => answer.advice is not none).map(answer => answer.demand),
@@ -110,16 +114,16 @@ pub fn Report.new(
   claim identical(
     result.control,
     control_for(
-      Planner(station),
+      Planner(station, demands),
       result.scale,
-      staging.stages(Planner(station), result.scale),
+      staging.stages(Planner(station, demands), result.scale),
       result.answers,
       deadband,
       delay,
     ),
   )
 
-  planner = Planner(station)
+  planner = Planner(station, demands)
   scale = Scale(planner.capacity(), table_digits)
   cheapest = staging.stages(planner, scale)
   stages = cheapest.map(stage => row_for(station, scale, stage))

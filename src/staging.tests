@@ -6,6 +6,11 @@ test "a scale has the digits asked for, at any size" {
   expect Scale(54321.0, 4).flow(7) == 70.0 and Scale(54321.0, 4).places() == 0
 }
 
+test "the first step is within any capacity, even beside a power of ten" {
+  capacity = (10.0).powi(each(-6..=19)) * each(1.0 - F64.epsilon(), 1.0, 3.0)
+  expect 0.0 < Scale(capacity, 4).flow(1) <= capacity
+}
+
 test "a flow is rounded up to a whole number of ticks, at any size" {
   expect Scale(512.36, 4).ticks_to_reach(16.02) == 161
   expect Scale(512.36, 4).ticks_to_reach(24.7) == 247
