@@ -360,3 +360,19 @@ test "a demand that's met in a range too narrow to find has a stage, and serves 
   expect printout.stages.size == 1
   for told in printout.met { expect_safe_and_enough(station, told) }
 }
+
+// The lines of the Demands table, without its heading.
+fn demand_lines(text: Str) -> List<Text> {
+  table = text.cut_text("\nDemands\n\n").1 else return []
+  table.cut_text("\n\n").0.lines()[2..].map(line => line.words().list().join(" "))
+}
+
+test "a repeated flow gets the rows that it would alone" (drawn: DrawnStation, picks: [u8; 12]) {
+  set_time_limit(120s)
+  station = drawn.station()
+  capacity = Planner(station).capacity()
+  flows = [0.0, capacity / 3.0, capacity / 3.0 + 1e-9, capacity, capacity + 1.0]
+  alone = flows.map(flow => demand_lines(Report(station, [flow], 1).text()))
+  log = picks.map(pick => flows[pick % 5])
+  expect demand_lines(Report(station, log, 1).text()) == picks.flat_map(pick => alone[pick % 5])
+}
