@@ -12,7 +12,18 @@ pub type Side = below | above
 pub data Wait { side: Side, rows: Size }
 
 // The rung that the controller is in for a demand, and how it runs the pumps there.
-pub data Response { at: Int, plan: Plan, wait: Wait? }
+pub data Response { at: Int, plan: Frozen<Plan>, wait: Wait? }
+
+// The plans that have been asked for so far, by their rung's position and their demand's bits.
+type Known = Map<(Int, u64), Frozen<Plan>?>
+
+spec fn is_up_to_date(known: Known, planner: Planner, rungs: [Rung]) -> Bool {
+  every (at, bits), plan in known {
+    0 <= at < rungs.size
+      and plan_at(planner, rungs[at], F64.from_bits(bits)) returns _
+      and identical(plan, plan_at(planner, rungs[at], F64.from_bits(bits)))
+  }
+}
 
 // The rung that the controller is in as it takes demand `i`.
 spec fn rung_before(responses: [Response], i: Int) -> Int { responses.get(i - 1)?.at else 0 }
@@ -100,8 +111,14 @@ pub fn follow(
       }
   }
 
-  var responses = List<Response>()
+  // A rung always has the same plan for a demand.
+  claim every i, response in result {
+    identical(plan_at(planner, rungs[response.at], demands[i]), some(response.plan))
+  }
+
+  var responses = List<Response>(), known: Known = Map()
   for at, demand in demands {
+    invariant is_up_to_date(known, planner, rungs)
     invariant responses.size == at
       and if has_no_gaps(scale, rungs) {
         every i, response in responses {
@@ -109,13 +126,14 @@ pub fn follow(
         }
       }
 
-    responses.push(respond(planner, scale, rungs, delay, responses.last(), demand))
+    responses.push(respond(edit known, planner, scale, rungs, delay, responses.last(), demand))
   }
 
   responses
 }
 
 fn respond(
+  edit known: Known,
   planner: Planner,
   scale: Scale,
   rungs: [Rung],
@@ -123,23 +141,48 @@ fn respond(
   before: Response?,
   demand: F64,
 ) -> Response {
+  proved require is_up_to_date(known, planner, rungs)
+  claim is_up_to_date(known, planner, rungs)
   claim if has_no_gaps(scale, rungs) {
     keeps_time(planner, scale, rungs, delay, before, demand, result)
   }
 
   from = before?.at else 0
   to = settle(scale, rungs, from, demand)
+  prove if to == from and has_no_gaps(scale, rungs) { side_of(scale, rungs, from, demand) is none }
   if before is some(last) and to != from and demand != 0.0 {
     side: Side = if to > from { :above } else { :below }
+    prove if has_no_gaps(scale, rungs) { side_of(scale, rungs, from, demand) == side }
     waited = if last.wait is some(wait) and wait.side == side { wait.rows } else { 0 }
 
     // It never waits with pumps that can't deliver the demand.
-    if waited < delay and rungs[from].band.try_plan_for(planner, demand) is some(plan) {
+    if waited < delay and recall(edit known, planner, rungs, from, demand) is some(plan) {
       return Response { at: from, plan, wait: Wait { side, rows: waited + 1 } }
     }
   }
 
-  Response { at: to, plan: plan_at(planner, rungs[to], demand), wait: none }
+  plan = recall(edit known, planner, rungs, to, demand)
+    else panic("a rung's pumps meet any demand up to its top")
+  Response { at: to, plan, wait: none }
+}
+
+fn recall(
+  edit known: Known,
+  planner: Planner,
+  rungs: [Rung],
+  at: Int,
+  demand: F64,
+) -> Frozen<Plan>? {
+  require 0 <= at < rungs.size
+  proved require is_up_to_date(known, planner, rungs)
+  claim is_up_to_date(known, planner, rungs)
+  claim plan_at(planner, rungs[at], demand) returns _
+    and identical(result, plan_at(planner, rungs[at], demand))
+  claim if demand != 0.0 {
+    (result is not none) == rungs[at].band.can_meet(planner, demand)
+  }
+
+  known.get_or_insert_by((at, demand.bits()), () => plan_at(planner, rungs[at], demand))
 }
 
 // Two ticks that are a whole deadband apart lie strictly between the demands.
@@ -233,17 +276,20 @@ fn settle(scale: Scale, rungs: [Rung], start: Int, demand: F64) -> Int {
   at
 }
 
-fn plan_at(planner: Planner, rung: Rung, demand: F64) -> Plan {
-  if demand != 0.0 { return rung.band.plan_for(planner, demand) }
+// It's none if the rung's pumps can't meet the demand.
+fn plan_at(planner: Planner, rung: Rung, demand: F64) -> Frozen<Plan>? {
+  if demand != 0.0 {
+    return Frozen.of(try rung.band.try_plan_for(planner, demand))
+  }
 
   station = planner.station
   idle = Plan { flow: 0.0, head: station.outlet_head(0.0), running: [], duties: [], power: 0.0 }
   if not safety.is_sound(station, demand, idle) { panic("running no pumps failed its check") }
-  idle
+  Frozen.of(idle)
 }
 
 // How many times a pump runs in a plan and didn't in the one before. Every pump is off at first.
-pub fn starts(plans: [Plan]) -> Int {
+pub fn starts(plans: [Frozen<Plan>]) -> Int {
   var count = 0
   for i, plan in plans {
     count += plan.running.count(at => i == 0 or not plans[i - 1].running.has(at))
@@ -252,7 +298,7 @@ pub fn starts(plans: [Plan]) -> Int {
   count
 }
 
-pub fn average_power(plans: [Plan]) -> F64 {
+pub fn average_power(plans: [Frozen<Plan>]) -> F64 {
   require not plans.is_empty()
 
   plans.sum(plan => F64(plan.power)) / F64(plans.size)

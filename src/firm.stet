@@ -6,6 +6,7 @@ import ./candidate { Candidate }
 import ./losses
 import ./plan { Plan }
 import ./planner { Planner }
+import ./repeats
 import ./safety
 import ./staging { Scale }
 
@@ -74,14 +75,33 @@ pub fn cover(planner: Planner, scale: Scale, top_tick: Int, demands: [F64]) -> C
     }
   }
 
+  flows = repeats.distinct(demands, demand => demand.bits())
+  are_firm = flows.firsts.map(flow => all_meet(outages, planner, flow))
   Cover {
     last_tick,
     worst_loss: outages[worst].lost,
-    verdicts: demands.map(demand => Verdict {
-      demand,
-      is_firm: outages.all(outage => outage.meets(planner, demand)),
+    verdicts: List.filled_by(demands.size, i => Verdict {
+      demand: demands[i],
+      is_firm: are_firm[flows.places[i]],
     }),
   }
+}
+
+fn all_meet(outages: [Outage], planner: Planner, flow: F64) -> Bool {
+  proved require every outage in outages {
+    losses.is_loss(planner.station, outage.lost)
+      and is_reached(outage.capacity, outage.lost, planner)
+  }
+
+  proved require every lost: List<Int> {
+    if losses.is_loss(planner.station, lost) {
+      any outage in outages { outage.lost == lost }
+    }
+  }
+
+  claim result == is_firm(planner, flow)
+
+  outages.all(outage => outage.meets(planner, flow))
 }
 
 // The station after a loss, and the most that it then delivers.

@@ -3,6 +3,7 @@ import ./candidate { Candidate }
 import ./choice
 import ./combinations
 import ./plan { Plan, power_of }
+import ./repeats
 import ./safety
 import ./station { Station }
 
@@ -27,7 +28,8 @@ pub fn Planner.new(station: Station, demands: [F64] = []) -> Planner {
 
   searched = combinations.all(station).map(running => Candidate(station, running))
   reach = searched.map(each => each.capacity()).max() else 0.0
-  beyond = demands.filter(demand => demand > reach)
+  beyond =
+    repeats.distinct(demands.filter(demand => demand > reach), demand => demand.bits()).firsts
   planner = Planner {
     station,
     candidates: searched.map(each => each.with_stops_at(station, beyond)),

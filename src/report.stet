@@ -5,6 +5,7 @@ import ./controller { Response }
 import ./firm { Cover }
 import ./plan { Plan }
 import ./planner { Planner }
+import ./repeats
 import ./safety
 import ./sequence
 import ./setting
@@ -14,8 +15,8 @@ import ./station { Station }
 // The station's largest flow and power are shown with this many digits.
 const digits = 4
 
-// A plan, and how the station runs at its speeds as they're printed.
-data Advice { plan: Plan, set: Plan }
+// A plan, and how the station runs at its speeds as they're printed. Rows that repeat share them.
+data Advice { plan: Frozen<Plan>, set: Frozen<Plan> }
 
 // A stage, and the same for its two ends.
 data StageRow { stage: Stage, first_set: Plan, last_set: Plan }
@@ -23,7 +24,13 @@ data StageRow { stage: Stage, first_set: Plan, last_set: Plan }
 data Answer { demand: F64, advice: Advice? }
 
 // What the controller does for a demand, and the plan that it's compared with.
-data ControlRow { demand: F64, stage_at: Int, has_waited: Bool, advice: Advice, cheapest: Plan }
+data ControlRow {
+  demand: F64,
+  stage_at: Int,
+  has_waited: Bool,
+  advice: Advice,
+  cheapest: Frozen<Plan>,
+}
 
 // What a deadband adds to the report.
 data Control { deadband_ticks: Int, delay: Size, stages: List<StageRow>, rows: List<ControlRow> }
@@ -127,7 +134,7 @@ pub fn Report.new(
   scale = Scale(planner.capacity(), table_digits)
   cheapest = staging.stages(planner, scale)
   stages = cheapest.map(stage => row_for(station, scale, stage))
-  answers = demands.map(demand => answer_for(planner, demand))
+  answers = repeats.map(demands, demand => demand.bits(), demand => answer_for(planner, demand))
   cover = firm.cover(planner, scale, stages.last()?.stage.last_tick else 0, met_demands(answers))
   control = control_for(planner, scale, cheapest, answers, deadband, delay)
   Report { station, scale, stages, answers, cover, control }
@@ -172,27 +179,29 @@ fn control_for(
   rungs = sequence.rungs(planner, scale, stages, deadband_ticks)
   followed = answers.filter(answer => answer.demand <= scale.flow(top.last_tick))
   responses = controller.follow(planner, scale, rungs, followed.map(answer => answer.demand), delay)
+  advice = repeats.map(
+    List.filled_by(followed.size, i => i),
+    i => (responses[i].at, followed[i].demand.bits()),
+    i => advice_for(planner.station, followed[i].demand, responses[i].plan),
+  )
+
   Control {
     deadband_ticks,
     delay,
     stages: rungs.map(rung => row_for(planner.station, scale, rung.stage(planner, scale))),
-    rows: List.filled_by(
-      followed.size,
-      i => control_row(planner.station, followed[i], responses[i]),
-    ),
+    rows: List.filled_by(followed.size, i => control_row(followed[i], responses[i], advice[i])),
   }
 }
 
-fn control_row(station: Station, answer: Answer, response: Response) -> ControlRow {
-  plan = response.plan
+fn control_row(answer: Answer, response: Response, advice: Advice) -> ControlRow {
   ControlRow {
     demand: answer.demand,
     stage_at: response.at,
     has_waited: response.wait is not none,
-    advice: Advice { plan, set: setting.rounded(station, answer.demand, plan) },
+    advice,
 
     // If the search missed a flow between two steps, the controller's is the only plan for it.
-    cheapest: answer.advice?.plan else plan,
+    cheapest: answer.advice?.plan else response.plan,
   }
 }
 
@@ -206,7 +215,11 @@ fn row_for(station: Station, scale: Scale, stage: Stage) -> StageRow {
 
 fn answer_for(planner: Planner, demand: F64) -> Answer {
   plan = planner.best(demand) else return Answer { demand, advice: none }
-  Answer { demand, advice: Advice { plan, set: setting.rounded(planner.station, demand, plan) } }
+  Answer { demand, advice: advice_for(planner.station, demand, Frozen.of(plan)) }
+}
+
+fn advice_for(station: Station, demand: F64, plan: Frozen<Plan>) -> Advice {
+  Advice { plan, set: Frozen.of(setting.rounded(station, demand, plan)) }
 }
 
 fn met_demands(answers: [Answer]) -> List<F64> {
