@@ -163,6 +163,12 @@ Every combination is tried, so the time doubles with each pump. Five adjustable 
 second, and twelve take a minute or two. Equal pumps take several times as long, since they tie. So
 do curves with many points: five pumps with a hundred points each take 10 to 20 seconds.
 
+With a log, the time grows with the number of *different* flows. Each takes about 0.4 ms in the
+example, and 25 ms with nine adjustable pumps. A row that repeats a flow only adds its printing,
+which is about a microsecond and 300 to 600 bytes of memory. So the example takes under a second for
+a year of readings by the minute, in whole m³/h. Round a log's readings, since a year in which they
+all differ takes minutes.
+
 ## What's proved, checked and tested
 A *combination* is a set of pumps, and a *plan* gives their speeds for a flow. The search for each
 combination's plan isn't proved. Each plan that it finds is checked as the program runs, and the
@@ -247,6 +253,7 @@ plan's own speeds are printed in full. The check shares the reading of the curve
 - That the controller's plan is its pumps' cheapest, the starts and averages, and the total of rows
   that waited. Its stages and waits are also compared with a separate model.
 - That a delay changes no other section of the report.
+- That a repeated flow costs little more than printing its rows.
 - Reading the file, the size of the table's step, the exit code, and turning the report into text.
   That includes the "Delivered" columns, and printing a firm demand in place of the firm capacity.
   The tests read the printed text back, and set the model to every speed in it.

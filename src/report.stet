@@ -1,11 +1,11 @@
 // Lays out the answers for the operator.
-import unicode
+import unicode { Align }
 import ./bands
 import ./controller { Response }
 import ./firm { Cover }
 import ./plan { Plan }
 import ./planner { Planner }
-import ./repeats
+import ./repeats { Distinct }
 import ./safety
 import ./sequence
 import ./setting
@@ -295,26 +295,20 @@ fn Report.firm_lines(self) -> Text {
 }
 
 fn Report.demand_table(self) -> Text {
-  var rows: List<List<Text>> = [
+  heading: List<List<Text>> = [
     ["Demand", "Delivered", "Head", "Power", "Pump", "Speed", "Flow", "Efficiency", "Power"],
     ["m³/h", "m³/h", "m", "kW", "", "%", "m³/h", "%", "kW"],
   ]
-
-  for answer in @answers {
-    if answer.advice is some(advice) { rows.append(@plan_rows(answer.demand, advice)) }
-  }
-
-  unicode.format_table(rows, [
-    :right,
-    :right,
-    :right,
-    :right,
-    :left,
-    :right,
-    :right,
-    :right,
-    :right,
-  ])
+  alignments: List<Align> = [:right, :right, :right, :right, :left, :right, :right, :right, :right]
+  log_table(
+    heading,
+    alignments,
+    @answers,
+    answer => answer.demand.bits(),
+    answer => {
+      if answer.advice is some(advice) { @plan_rows(answer.demand, advice) } else { [] }
+    },
+  )
 }
 
 // A row for each running pump. The first also has the figures for the whole station.
@@ -375,22 +369,29 @@ fn Report.control_sections(self, control: Control) -> Text {
 }
 
 fn Report.control_table(self, followed: [ControlRow]) -> Text {
-  var rows: List<List<Text>> = [
+  heading: List<List<Text>> = [
     ["Demand", "Stage", "Delivered", "Power", "Pumps and their speeds"],
     ["m³/h", "", "m³/h", "kW", "%"],
   ]
-  for row in followed {
-    Advice { plan, set } = row.advice
-    rows.push([
-      "{row.demand}",
-      "{row.stage_at + 1}",
-      @flow_text(plan.flow, row.demand),
-      @power_text(plan.power),
-      if plan.running.is_empty() { "(none)" } else { @speed_spans(set, set) },
-    ])
-  }
-
-  unicode.format_table(rows, [:right, :right, :right, :right, :left])
+  alignments: List<Align> = [:right, :right, :right, :right, :left]
+  log_table(
+    heading,
+    alignments,
+    followed,
+    row => (row.stage_at, row.demand.bits()),
+    row => {
+      Advice { plan, set } = row.advice
+      [
+        [
+          "{row.demand}",
+          "{row.stage_at + 1}",
+          @flow_text(plan.flow, row.demand),
+          @power_text(plan.power),
+          if plan.running.is_empty() { "(none)" } else { @speed_spans(set, set) },
+        ],
+      ]
+    },
+  )
 }
 
 fn Report.comparison_lines(self, rows: [ControlRow]) -> Text {
@@ -401,6 +402,31 @@ fn Report.comparison_lines(self, rows: [ControlRow]) -> Text {
   least_power = @power_text(controller.average_power(cheapest))
   "Pump starts: {starts} with the cheapest plans\n"
     + "Average power: {power} kW, against {least_power} kW with the cheapest plans\n"
+}
+
+// A table with rows for each entry of a log. Entries with the same key have the same rows, which
+// are laid out once, since repeats don't change how wide a column is.
+fn log_table<T: Copy + Owned, K: Key + Copy>(
+  heading: [List<Text>],
+  alignments: [Align],
+  entries: [T],
+  key: fn(T) -> K,
+  rows_for: fn(T) -> List<List<Text>>,
+) -> Text {
+  Distinct { firsts, places } = repeats.distinct(entries, key)
+  var rows = copy heading, starts: List<Int> = [heading.size]
+  for entry in firsts {
+    rows.append(rows_for(entry))
+    starts.push(rows.size)
+  }
+
+  lines = unicode.format_table(rows, alignments).lines().map(line => "{line}\n")
+  var text = lines[..heading.size].join("")
+  for place in places {
+    for line in lines[starts[place]..starts[place + 1]] { text += line }
+  }
+
+  text
 }
 
 fn span(from: Str, to: Str) -> Text {
