@@ -132,7 +132,7 @@ fn checked_plan(station: Station, running: [Int], flow: F64) -> Plan? {
 fn limit_flows(station: Station, running: [Int]) -> List<F64> {
   span = flows_with_a_shared_head(station, running) else return []
   steps = search.evenly_spaced(span.low, span.high, scan_steps)
-  probes = (steps + bends(station, running, span)).sorted_by(flow => flow)
+  probes = (bends(station, running, span) + [span.low, span.high]).sorted_by(flow => flow)
 
   // On a main that steepens, a pump at an end of its curves takes a growing share of the flow as
   // the others fall back. So the pumps may be able to run between two probes, and at neither.
@@ -144,11 +144,11 @@ fn limit_flows(station: Station, running: [Int]) -> List<F64> {
     reaches(station, running, flow).map(ranges => ranges.map(range => range.high / flow))
   })
 
-  slow_enough = search.changes(low_probes, flow => {
+  slow_enough = search.changes((steps + low_probes).sorted(), flow => {
     reaches(station, running, flow) is some(ranges) and ranges.sum(range => range.low) <= flow
   })
 
-  fast_enough = search.changes(high_probes, flow => {
+  fast_enough = search.changes((steps + high_probes).sorted(), flow => {
     reaches(station, running, flow) is some(ranges) and ranges.sum(range => range.high) >= flow
   })
 

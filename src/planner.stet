@@ -18,36 +18,42 @@ pub type Planner { pub readonly station: Station, pub readonly candidates: List<
     }
   }
 
-// A demand may land in a range of flows that's too narrow for the search. Its plans are then kept,
-// so that they serve the smaller flows too.
-pub fn Planner.new(station: Station, demands: [F64] = []) -> Planner {
+pub fn Planner.new(station: Station) -> Planner {
   claim identical(result.station, station)
+
+  Planner {
+    station,
+    candidates: combinations.all(station).map(running => Candidate(station, running)),
+  }
+}
+
+// A demand may land in a range of flows that's too narrow for the search. This keeps its plans, so
+// that they serve the smaller flows too.
+pub fn Planner.knowing(self, demands: [F64]) -> Planner {
+  claim identical(result.station, @station)
   claim every demand in demands {
     if demand > 0.0 and result.best(demand) is not none { demand <= result.capacity() }
   }
 
-  searched = combinations.all(station).map(running => Candidate(station, running))
-  reach = searched.map(each => each.capacity()).max() else 0.0
+  reach = @capacity()
   beyond =
     repeats.distinct(demands.filter(demand => demand > reach), demand => demand.bits()).firsts
   planner = Planner {
-    station,
-    candidates: searched.map(each => each.with_stops_at(station, beyond)),
+    station: @station,
+    candidates: @candidates.map(each => each.with_stops_at(@station, beyond)),
   }
 
-  prove not reach.is_nan()
   prove if reach > 0.0 {
     any each in planner.candidates { reach <= each.capacity() }
   }
 
-  prove if reach > 0.0 { reach <= planner.capacity() }
   prove every demand in demands {
     if demand > reach { beyond.has(demand) }
   }
 
   prove every demand in beyond {
     every each in planner.candidates {
-      if each.cheapest(station, demand) is not none { demand <= each.capacity() }
+      if each.cheapest(@station, demand) is not none { demand <= each.capacity() }
     }
   }
 
@@ -57,6 +63,7 @@ pub fn Planner.new(station: Station, demands: [F64] = []) -> Planner {
 // The most that the station delivers with its standby pumps off.
 pub fn Planner.capacity(self) -> F64 {
   claim every each in @candidates { each.capacity() <= result }
+  claim result == 0.0 or any each in @candidates { each.capacity() == result }
 
   @candidates.map(each => each.capacity()).max() else 0.0
 }

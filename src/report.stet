@@ -85,17 +85,17 @@ pub fn Report.new(
   // It has the planner's stages, and its answer for each demand, in order.
   claim identical(
     result.stages.map(row => row.stage),
-    staging.stages(Planner(station, demands), result.scale),
+    staging.stages(Planner(station).knowing(demands), result.scale),
   )
   claim result.answers.size == demands.size and every i, answer in result.answers {
     identical(answer.demand, demands[i])
-      and identical(answer.advice?.plan, Planner(station, demands).best(demands[i]))
+      and identical(answer.advice?.plan, Planner(station).knowing(demands).best(demands[i]))
   }
 
   // If it meets a flow, it meets every smaller demand, and has a capacity. It then has stages, so
   // long as the first step is within that capacity, which the prover can't work out from a
   // logarithm.
-  spec capacity = Planner(station, demands).capacity()
+  spec capacity = Planner(station).knowing(demands).capacity()
   claim every met in result.answers {
     if met.advice is not none and met.demand > 0.0 {
       met.demand <= capacity and every other in result.answers {
@@ -110,7 +110,7 @@ pub fn Report.new(
   claim identical(
     result.cover,
     firm.cover(
-      Planner(station, demands),
+      Planner(station).knowing(demands),
       result.scale,
       result.stages.last()?.stage.last_tick else 0,
       result.answers.filter(answer => answer.advice is not none).map(answer => answer.demand),
@@ -121,20 +121,20 @@ pub fn Report.new(
   claim identical(
     result.control,
     control_for(
-      Planner(station, demands),
+      Planner(station).knowing(demands),
       result.scale,
-      staging.stages(Planner(station, demands), result.scale),
+      staging.stages(Planner(station).knowing(demands), result.scale),
       result.answers,
       deadband,
       delay,
     ),
   )
 
-  planner = Planner(station, demands)
+  planner = Planner(station).knowing(demands)
   scale = Scale(planner.capacity(), table_digits)
   cheapest = staging.stages(planner, scale)
   stages = cheapest.map(stage => row_for(station, scale, stage))
-  answers = repeats.map(demands, demand => demand.bits(), demand => answer_for(planner, demand))
+  answers = answers_for(planner, demands)
   cover = firm.cover(planner, scale, stages.last()?.stage.last_tick else 0, met_demands(answers))
   control = control_for(planner, scale, cheapest, answers, deadband, delay)
   Report { station, scale, stages, answers, cover, control }
@@ -213,7 +213,28 @@ fn row_for(station: Station, scale: Scale, stage: Stage) -> StageRow {
   }
 }
 
+// The planner has already tried the demands that are above its capacity, so those are skipped.
+fn answers_for(planner: Planner, demands: [F64]) -> List<Answer> {
+  proved require every demand in demands {
+    if demand > 0.0 and planner.best(demand) is not none { demand <= planner.capacity() }
+  }
+
+  claim result.size == demands.size and every i, answer in result {
+    identical(answer.demand, demands[i])
+      and identical(answer.advice?.plan, planner.best(demands[i]))
+  }
+
+  claim every answer in result {
+    if answer.advice is some(advice) {
+      is_safe_to_set(planner.station, answer.demand, advice.set, advice.plan)
+    }
+  }
+
+  repeats.map(demands, demand => demand.bits(), demand => answer_for(planner, demand))
+}
+
 fn answer_for(planner: Planner, demand: F64) -> Answer {
+  if demand > 0.0 and demand > planner.capacity() { return Answer { demand, advice: none } }
   plan = planner.best(demand) else return Answer { demand, advice: none }
   Answer { demand, advice: advice_for(planner.station, demand, Frozen.of(plan)) }
 }

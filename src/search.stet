@@ -55,15 +55,14 @@ pub fn refined(probes: [F64], parts: fn(F64) -> List<F64>?) -> List<F64> {
 }
 
 // The sum can turn back only if some parts rise while others fall. It's furthest from its start if
-// all of one kind move first.
+// all of one kind move first. Nothing is known of a gap in which the parts start or stop existing.
 fn may_cross_twice(from: Probe, to: Probe) -> Bool {
-  (some(starts), some(ends)) = (from.parts, to.parts) else return false
+  if to.at - from.at <= finest_gap * to.at { return false }
+  (some(starts), some(ends)) = (from.parts, to.parts) else return from.parts != to.parts
   moves = List.filled_by(starts.size, i => ends[i] - starts[i])
   rise = moves.sum(move => max(move, 0.0))
   fall = moves.sum(move => max(-move, 0.0))
-  min(rise, fall) > level
-    and starts.sum() - fall <= 1.0 <= starts.sum() + rise
-    and to.at - from.at > finest_gap * to.at
+  min(rise, fall) > level and starts.sum() - fall <= 1.0 <= starts.sum() + rise
 }
 
 // Returns where `cost` is least, to a ten-thousandth of the range, if it has one valley there. That
@@ -95,4 +94,8 @@ expect (lowest(0.0, each(0.0, 1.0, 7.0, 10.0), 10.0, x => (x - 7.3).abs()) - 7.3
 
 // The sum is above 1 only from 2.9999 to 3.0001.
 expect refined([1.0, 10.0], x => [6.0 * x, -8.0 + 1e-8 - x * x]).any(x => 2.9999 < x < 3.0001)
+
+expect refined([1.0, 10.0], x => if x < 9.0 { [6.0 * x, -7.99 - x * x] } else { none })
+  .any(x => 2.9 < x < 3.1)
+
 expect refined([1.0, 10.0], x => [0.6 / x, 0.9 / x]) == [1.0, 10.0]
