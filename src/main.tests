@@ -324,7 +324,7 @@ test "a table with no stages has no firm capacity, and no controller sequence" w
   })
 }
 
-test "a deadband on a step stays as it is, and unmet demands leave nothing to follow"
+test "a deadband on a step stays as it is, and unmet demands leave only their count"
     with scenarios {
   input = station_json(
     [("East", east), ("South", south), ("Spare", east), ("Main", south)],
@@ -357,6 +357,10 @@ test "a deadband on a step stays as it is, and unmet demands leave nothing to fo
         3  178.3  310.2      310.3  38.71  East 100.00, Spare 100.00
         4  285.5  335.0      335.0  39.70  East 100.00, South 100.00
         5  310.3  356.7      356.8  40.60  South 100.00, Main 100.00
+
+    The controller, following the demands
+
+    Demands passed over: 1, above 356.7 m³/h
 
     """
   with_tool(() => {
@@ -452,6 +456,7 @@ test "a sliver between two stages of one pump is dropped, and the controller sav
        400      2      400.0  49.27  North 97.54, South 100.00
        150      1      150.0  15.54  North 80.80
 
+    Demands passed over: 1, above 411.8 m³/h
     Pump starts: 4, against 7 with the cheapest plans
     Average power: 25.54 kW, against 25.37 kW with the cheapest plans
 
@@ -862,6 +867,7 @@ test "a demand that's passed over neither counts nor clears the count" with scen
        150      1      167.8  19.92  East 100.00
        100      1      167.8  19.92  East 100.00
 
+    Demands passed over: 1, above 356.7 m³/h
     Pump starts: 3, against 3 with the cheapest plans
     Average power: 30.26 kW, against 23.71 kW with the cheapest plans
     Rows that waited: 2, with a delay of 2
@@ -1035,6 +1041,7 @@ test "the first row that's shown never waits, and a count of 0 is printed" with 
        100      2      100.0  10.25  Large 88.19
        120      2      120.0  13.09  Large 94.02
 
+    Demands passed over: 1, above 138.5 m³/h
     Pump starts: 1, against 1 with the cheapest plans
     Average power: 11.67 kW, against 11.67 kW with the cheapest plans
     Rows that waited: 0, with a delay of 1000
@@ -1128,5 +1135,126 @@ test "it's found with no demand in it, whatever the top speed" with scenarios {
       expect run_command("-", input: narrow_json(top_speed, [140.0, 152.0]))
         == CommandResult { exit_code: 1, stdout }
     }
+  })
+}
+
+test "a demand that's passed over is counted, met or not, and so are its repeats" with scenarios {
+  input = station_json([("Drive", drive), ("South", south)], standby: 1, demands: [
+    100.0, 203.03, 250.0, 100.0, 250.0,
+  ])
+  stdout = """
+    Staging table, with 1 pump on standby
+
+    Stage   From  Up to      Delivered          Power  Pumps and their speeds
+            m³/h   m³/h           m³/h             kW  %
+        1    0.1  197.6  60.0 to 197.6  7.91 to 20.96  Drive 78.57 to 98.89
+        2  197.7  203.0          203.1          20.97  South 100.00
+
+    Firm capacity: 203.03 m³/h, without Drive
+
+    Demands
+
+    Demand  Delivered   Head  Power  Pump    Speed   Flow  Efficiency  Power
+      m³/h       m³/h      m     kW              %   m³/h           %     kW
+       100      100.0  28.52  10.62  Drive   82.53  100.0        73.2  10.62
+    203.03      203.1  30.16  20.97  South  100.00  203.1        79.6  20.97
+       100      100.0  28.52  10.62  Drive   82.53  100.0        73.2  10.62
+
+    Demands that can't be met
+
+    250 m³/h: the allowed combinations reach only 203.03 m³/h
+    250 m³/h: the allowed combinations reach only 203.03 m³/h
+
+    Controller sequence, with a deadband of 15.0 m³/h
+
+    Stage  From  Up to      Delivered          Power  Pumps and their speeds
+           m³/h   m³/h           m³/h             kW  %
+        1   0.1  203.0  60.0 to 203.0  7.91 to 21.78  Drive 78.57 to 99.99
+
+    The controller, following the demands
+
+    Demand  Stage  Delivered  Power  Pumps and their speeds
+      m³/h              m³/h     kW  %
+       100      1      100.0  10.62  Drive 82.53
+       100      1      100.0  10.62  Drive 82.53
+
+    Demands passed over: 3, above 203.0 m³/h
+    Pump starts: 1, against 1 with the cheapest plans
+    Average power: 10.62 kW, against 10.62 kW with the cheapest plans
+    Rows that waited: 0, with a delay of 1
+
+    """
+  with_tool(() => {
+    expect run_command("-", input: with_delay(with_deadband(input, 15.0), "1"))
+      == CommandResult { exit_code: 1, stdout }
+  })
+}
+
+test "a demand that the stage's pumps can't meet doesn't wait, and the next low one does"
+    with scenarios {
+  input = station_json(
+    [("North", north), ("South", south), ("East", east), ("West", west)],
+    standby: 1,
+    demands: [260.0, 300.0, 260.0, 250.0, 260.0, 250.0, 250.0, 260.0, 300.0, 260.0],
+  )
+  stdout = """
+    Staging table, with 1 pump on standby
+
+    Stage   From  Up to       Delivered           Power  Pumps and their speeds
+            m³/h   m³/h            m³/h              kW  %
+        1    0.1  199.5   70.0 to 199.5   9.05 to 20.97  North 73.08 to 87.69
+        2  199.6  203.0           203.1           20.97  South 100.00
+        3  203.1  262.9  203.1 to 262.9  21.42 to 31.15  North 88.23 to 98.23
+        4  263.0  411.8  265.1 to 411.8  31.16 to 51.84  North 76.99 to 100.00, South 100.00
+
+    Firm capacity: 335.0 m³/h, without North
+
+    Demands
+
+    Demand  Delivered   Head  Power  Pump    Speed   Flow  Efficiency  Power
+      m³/h       m³/h      m     kW              %   m³/h           %     kW
+       260      260.0  31.41  30.58  North   97.70  260.0        72.7  30.58
+       300      300.0  32.48  34.12  North   80.83  110.4        72.1  13.56
+                                     South  100.00  189.6        81.6  20.56
+       260      260.0  31.41  30.58  North   97.70  260.0        72.7  30.58
+       250      250.0  31.17  28.70  North   95.93  250.0        74.0  28.70
+       260      260.0  31.41  30.58  North   97.70  260.0        72.7  30.58
+       250      250.0  31.17  28.70  North   95.93  250.0        74.0  28.70
+       250      250.0  31.17  28.70  North   95.93  250.0        74.0  28.70
+       260      260.0  31.41  30.58  North   97.70  260.0        72.7  30.58
+       300      300.0  32.48  34.12  North   80.83  110.4        72.1  13.56
+                                     South  100.00  189.6        81.6  20.56
+       260      260.0  31.41  30.58  North   97.70  260.0        72.7  30.58
+
+    Controller sequence, with a deadband of 20.0 m³/h
+
+    Stage   From  Up to       Delivered           Power  Pumps and their speeds
+            m³/h   m³/h            m³/h              kW  %
+        1    0.1  272.6   70.0 to 272.6   9.05 to 33.12  North 73.08 to 99.99
+        2  252.6  411.8  265.1 to 411.8  31.16 to 51.84  North 76.99 to 100.00, South 100.00
+
+    The controller, following the demands
+
+    Demand  Stage  Delivered  Power  Pumps and their speeds
+      m³/h              m³/h     kW  %
+       260      1      260.0  30.58  North 97.70
+       300      2      300.0  34.12  North 80.83, South 100.00
+       260      2      265.1  31.16  North 76.99, South 100.00
+       250      2      265.1  31.16  North 76.99, South 100.00
+       260      2      265.1  31.16  North 76.99, South 100.00
+       250      2      265.1  31.16  North 76.99, South 100.00
+       250      1      250.0  28.70  North 95.93
+       260      1      260.0  30.58  North 97.70
+       300      2      300.0  34.12  North 80.83, South 100.00
+       260      2      265.1  31.16  North 76.99, South 100.00
+
+    Pump starts: 3, against 3 with the cheapest plans
+    Average power: 31.39 kW, against 30.72 kW with the cheapest plans
+    Rows that waited: 2, with a delay of 1
+
+    """
+  with_tool(() => {
+    expect run_command("-", input: with_delay(with_deadband(input, 20.0), "1"))
+      == CommandResult { stdout }
   })
 }

@@ -308,8 +308,11 @@ test "the controller passes over a demand above the table, even one that's met" 
   text = Report(station, [50.0, 99.94, 99.9], 3, 5.0).text()
   without = Report(station, [50.0, 99.9], 3, 5.0).text()
   expect rows_of(text).count(words => words[0] == "99.94") == 1
-  expect text.cut_text("Controller sequence").1 == without.cut_text("Controller sequence").1
-  expect not Report(station, [99.94], 3, 5.0).text().contains("following")
+  line = "Demands passed over: 1, above 99.9 m³/h\n"
+  expect text.cut_text("Controller sequence").1
+    == without.replace("Pump starts", line + "Pump starts").cut_text("Controller sequence").1
+  expect Report(station, [99.94], 3, 5.0).text().ends_with("following the demands\n\n{line}")
+  expect not Report(station, [], 3, 5.0).text().contains("following")
 }
 
 test "with no demands to follow, a delay adds no line" {
