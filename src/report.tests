@@ -303,6 +303,30 @@ test "a delay changes only the last section, and its rows are safe and enough" (
   expect text.ends_with("cheapest plans\nRows that waited: {waited}, with a delay of {delay}\n")
 }
 
+test "with a deadband and stages, each demand has a row or is counted" (
+  drawn: DrawnStation,
+  picks: [u8; 6],
+  delay: u8,
+) {
+  set_time_limit(120s)
+  station = drawn.station()
+  capacity = Planner(station).capacity()
+  demands = picks.map(pick => capacity * [2.0, 1.0, 0.5, 0.0][pick % 4])
+  text = Report(station, demands, 2, 5.0, delay % 2).text()
+  last_stage = rows_of(text.cut_text("\nDemands").0).last() else return
+  top = last_stage[2]
+
+  followed = text.cut_text("following the demands\n\n").1 else panic("there are demands")
+  rows = rows_of(followed)
+  expect rows.map(words => number(words[0])) == demands.filter(demand => demand <= number(top))
+  line = "Demands passed over: {demands.size - rows.size}, above {top} m³/h\n"
+  if rows.is_empty() {
+    expect followed == line
+  } else {
+    expect followed.contains("\n\n{if rows.size < demands.size { line } else { "" }}Pump starts")
+  }
+}
+
 test "the controller passes over a demand above the table, even one that's met" {
   station = Station { ..level_station([adjustable_pump("A")]), lift: 40.01 }
   text = Report(station, [50.0, 99.94, 99.9], 3, 5.0).text()
