@@ -30,6 +30,7 @@
     changes nothing.
 14. If a report meets a demand, it has stages, and meets every smaller demand too. That's for a
     demand above 0, since one of 0 is met even where no pump can run.
+15. With a deadband and stages, each demand has a controller's row or is counted as passed over.
 
 ## Other rules
 - A demand means "at least this much, continuously", and plans are compared in kW. There's no limit
@@ -105,7 +106,9 @@
   and the average power are for the rows as they're shown. With a delay above 0, the section ends
   with the number of rows that waited, even if that's 0.
 - The controller passes over a demand above the table's top flow, even one that's met, and leaves it
-  out of the starts and the averages. With no demands left, its section isn't printed.
+  out of the starts and the averages. If there are any, the line just before "Pump starts" counts
+  them, repeats included, and gives that top flow as the table writes it. If every demand is passed
+  over, that line is all that the section has. With no demands, the section isn't printed.
 - A *start* is a pump that runs in a row and didn't in the row before. The averages are of unrounded
   powers. Both are compared with the Demands table's plans for the same demands.
 - If the search misses a demand that's within the table, the Demands table has no plan for it. The

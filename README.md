@@ -104,8 +104,11 @@ it's below its "From". A stage runs all its pumps, so its plan may take more pow
 the Demands table.
 
 The second section takes the demands as a log, in the file's order, starting in stage 1 with every
-pump off. It passes over any that are above the staging table's top flow. Each demand counts equally
-in the average, so log the flows at even intervals.
+pump off. Each demand counts equally in the average, so log the flows at even intervals. A demand
+that's above the staging table's top flow, met or not, has no row and is left out of the starts and
+the averages. A line just before "Pump starts" then says how many there were:
+
+    Demands passed over: 2, above 491.6 m³/h
 
 ### Waiting before a change
 One odd reading makes the controller change stage, and change back a row later. With a `delay`, it
@@ -213,8 +216,9 @@ evenly spaced, rising flows is only tested.
 - Before they overlap, only the last stage can be narrower than the deadband. It's then the only
   stage, or no plan was found for the pumps below to meet its top flow. That the wider stages are
   all kept is only tested.
-- The controller has a row for each demand up to the table's top flow, in order. Each row, even one
-  that waits, runs all its stage's pumps and delivers at least the demand. A demand of 0 runs none.
+- The controller has a row for each demand up to the table's top flow, in order, and counts all the
+  others as passed over. Each row, even one that waits, runs all its stage's pumps and delivers at
+  least the demand. A demand of 0 runs none.
 - If one demand moves the controller into a stage and another moves it back out the way it came, the
   two differ by more than the deadband, whatever the delay.
 - A row waits exactly when all of these hold:

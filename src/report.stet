@@ -33,7 +33,13 @@ data ControlRow {
 }
 
 // What a deadband adds to the report.
-data Control { deadband_ticks: Int, delay: Size, stages: List<StageRow>, rows: List<ControlRow> }
+data Control {
+  deadband_ticks: Int,
+  delay: Size,
+  stages: List<StageRow>,
+  rows: List<ControlRow>,
+  passed_over: Int,  // How many demands are above the table, and have no row.
+}
 
 pub type Report {
   station: Station,
@@ -151,6 +157,7 @@ fn control_for(
   proved require bands.is_table(stages, planner, scale)
   claim (result is none) == (stages.is_empty() or deadband is none)
   claim if result is some(control) { is_safe_to_follow(planner.station, scale, control) }
+  claim if result is some(control) { control.rows.size + control.passed_over == answers.size }
 
   // It has the sequence for no less than the deadband, and a row for each demand within the table.
   claim if result is some(control) and deadband is some(least) {
@@ -190,6 +197,7 @@ fn control_for(
     delay,
     stages: rungs.map(rung => row_for(planner.station, scale, rung.stage(planner, scale))),
     rows: List.filled_by(followed.size, i => control_row(followed[i], responses[i], advice[i])),
+    passed_over: answers.size - followed.size,
   }
 }
 
@@ -377,16 +385,24 @@ fn Report.control_sections(self, control: Control) -> Text {
   deadband = @tick_text(control.deadband_ticks)
   var text = "\nController sequence, with a deadband of {deadband} m³/h\n\n"
   text += @stage_table(control.stages)
-  if not control.rows.is_empty() {
-    text += "\nThe controller, following the demands\n\n{@control_table(control.rows)}"
-    text += "\n{@comparison_lines(control.rows)}"
-    if control.delay > 0 {
-      waited = control.rows.count(row => row.has_waited)
-      text += "Rows that waited: {waited}, with a delay of {control.delay}\n"
-    }
+  if @answers.is_empty() { return text }
+
+  text += "\nThe controller, following the demands\n\n"
+  if control.rows.is_empty() { return text + @passed_over_line(control) }
+  text += "{@control_table(control.rows)}\n"
+  if control.passed_over > 0 { text += @passed_over_line(control) }
+  text += @comparison_lines(control.rows)
+  if control.delay > 0 {
+    waited = control.rows.count(row => row.has_waited)
+    text += "Rows that waited: {waited}, with a delay of {control.delay}\n"
   }
 
   text
+}
+
+fn Report.passed_over_line(self, control: Control) -> Text {
+  top = @stages.last() else panic("a controller needs stages")
+  "Demands passed over: {control.passed_over}, above {@tick_text(top.stage.last_tick)} m³/h\n"
 }
 
 fn Report.control_table(self, followed: [ControlRow]) -> Text {

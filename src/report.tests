@@ -256,7 +256,7 @@ test "the controller's sections only add to the report, and are safe" (
 
   rows = rows_of(followed else "")
   expect rows.map(words => number(words[0])) == demands.filter(demand => demand <= top)
-  expect (followed is none) == rows.is_empty()
+  expect followed is not none
   for words in rows {
     told = read_control_row(station, words)
     expect_safe_and_enough(station, told)
@@ -300,7 +300,11 @@ test "a delay changes only the last section, and its rows are safe and enough" (
       == if told.flow == 0.0 { [] } else { first.speeds.map(each => each.0) }
   }
 
-  expect text.ends_with("cheapest plans\nRows that waited: {waited}, with a delay of {delay}\n")
+  if rows.is_empty() {
+    expect text == usual
+  } else {
+    expect text.ends_with("cheapest plans\nRows that waited: {waited}, with a delay of {delay}\n")
+  }
 }
 
 test "with a deadband and stages, each demand has a row or is counted" (
