@@ -1258,3 +1258,62 @@ test "a demand that the stage's pumps can't meet doesn't wait, and the next low 
       == CommandResult { stdout }
   })
 }
+
+test "a small pump's figures have three digits, in every table and the averages" with scenarios {
+  tiny = `
+    "min_flow": 1, "speed": {"min": 60, "max": 100},
+    "head": [[0, 52], [5, 40], [7.5, 25]], "efficiency": [[0, 0], [2.5, 62], [5, 70], [7.5, 60]]
+    `
+  huge = `
+    "min_flow": 200, "speed": {"min": 60, "max": 100},
+    "head": [[0, 52], [800, 40], [1200, 25]], "efficiency": [[0, 0], [800, 78], [1200, 60]]
+    `
+  input = station_json(
+    [("Jockey", tiny), ("Main", huge)],
+    standby: 1,
+    demands: [2.0, 0.5, 0.0, 4.0],
+    friction: "[[900, 8]]",
+  )
+  stdout = """
+    Staging table, with 1 pump on standby
+
+    Stage  From  Up to       Delivered           Power  Pumps and their speeds
+           m³/h   m³/h            m³/h              kW  %
+        1   0.1    7.0    1.00 to 7.00  0.178 to 0.844  Jockey 74.24 to 99.46
+        2   7.1  924.0  200.0 to 924.0   36.0 to 120.1  Main 75.19 to 100.00
+
+    Firm capacity: 7.0 m³/h, without Main
+
+    Demands
+
+    Demand  Delivered   Head  Power  Pump    Speed  Flow  Efficiency  Power
+      m³/h       m³/h      m     kW              %  m³/h           %     kW
+         2       2.00  28.00  0.243  Jockey  76.44  2.00        62.7  0.243
+       0.5       1.00  28.00  0.178  Jockey  74.24  1.00        42.9  0.178
+         0        0.0  28.00    0.0  (none)
+         4       4.00  28.00  0.436  Jockey  83.00  4.00        69.9  0.436
+
+    Controller sequence, with a deadband of 2.0 m³/h
+
+    Stage  From  Up to       Delivered           Power  Pumps and their speeds
+           m³/h   m³/h            m³/h              kW  %
+        1   0.1    7.0    1.00 to 7.00  0.178 to 0.844  Jockey 74.24 to 99.46
+        2   5.0  924.0  200.0 to 924.0   36.0 to 120.1  Main 75.19 to 100.00
+
+    The controller, following the demands
+
+    Demand  Stage  Delivered  Power  Pumps and their speeds
+      m³/h              m³/h     kW  %
+         2      1       2.00  0.243  Jockey 76.44
+       0.5      1       1.00  0.178  Jockey 74.24
+         0      1        0.0    0.0  (none)
+         4      1       4.00  0.436  Jockey 83.00
+
+    Pump starts: 2, against 2 with the cheapest plans
+    Average power: 0.214 kW, against 0.214 kW with the cheapest plans
+
+    """
+  with_tool(() => {
+    expect run_command("-", input: with_deadband(input, 2.0)) == CommandResult { stdout }
+  })
+}
