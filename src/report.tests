@@ -99,7 +99,7 @@ fn expect_safe_and_enough(station: Station, told: Instruction) {
 
 fn expect_as_stated(actual: F64, stated: Str) {
   half_a_digit = 0.5 / (10.0).powi((stated.cut('.').1 else "").size)
-  expect (actual - number(stated)).abs() <= 0.005 * actual + half_a_digit
+  expect (actual - number(stated)).abs() <= 0.005 * actual + min(half_a_digit, 0.0051 * actual)
 }
 
 fn expect_a_true_report(station: Station, demands: [F64], report: Report) {
@@ -406,4 +406,67 @@ test "a repeated flow gets the rows that it would alone" (drawn: DrawnStation, p
   alone = flows.map(flow => demand_lines(Report(station, [flow], 1).text()))
   log = picks.map(pick => flows[pick % 5])
   expect demand_lines(Report(station, log, 1).text()) == picks.flat_map(pick => alone[pick % 5])
+}
+
+fn resized(pump: Pump, factor: F64) -> Pump {
+  [head, efficiency] = [pump.head, pump.efficiency].map(curve => {
+    Curve.through(curve.listed_flows().map(flow => (flow * factor, curve.at(flow))))
+  }) else panic("there are two")
+
+  Pump { ..pump, head, efficiency, min_flow: pump.min_flow * factor }
+}
+
+// Each power and flow in the report's text, with the figure that it stands for.
+fn printed_figures(report: Report) -> List<(Text, F64)> {
+  control = report.control else return []
+  (cheapest, some(controlled)) =
+    report.text().cut_text("Controller sequence") else panic("it has one")
+  var found = List<(Text, F64)>()
+  for (section, rows) in [
+    (cheapest, report.stages),
+    (controlled.cut_text("following").0, control.stages),
+  ] {
+    for i, (first, last) in read_printout(report.station, section).stages {
+      for (told, plan) in [(first, rows[i].stage.first), (last, rows[i].stage.last)] {
+        found += [(told.delivered, plan.flow), (told.power, plan.power)]
+      }
+    }
+  }
+
+  var lines = demand_lines(cheapest).reversed()
+  for plan in report.answers.filter_map(answer => answer.advice?.plan) {
+    for i, duty in plan.duties {
+      line = lines.pop() else panic("each running pump has a row")
+      words = line.words().list()
+      if i == 0 { found += [(words[1], plan.flow), (words[3], plan.power)] }
+      found += [(words[words.size - 3], duty.flow), (words[words.size - 1], duty.power)]
+    }
+  }
+
+  for i, words in rows_of(controlled.cut_text("following").1 else "") {
+    plan = control.rows[i].advice.plan
+    found += [(words[2], plan.flow), (words[3], plan.power)]
+  }
+
+  words = (controlled.cut_text("Average power:").1 else return found).words().list()
+  count = F64(control.rows.size)
+  found + [
+    (words[0], control.rows.sum(row => F64(row.advice.plan.power)) / count),
+    (words[3], control.rows.sum(row => F64(row.cheapest.power)) / count),
+  ]
+}
+
+test "no power or flow is printed more than about 0.5% off, whatever the pumps' sizes" (
+  drawn: DrawnStation,
+  sizes: [u8; 4],
+  parts: [u8; 4],
+) {
+  set_time_limit(120s)
+  var station = drawn.station()
+  for at, edit pump in station.pumps { pump = resized(pump, (0.1).powi(sizes[at] % 5)) }
+  capacity = Planner(station).capacity()
+  demands = parts.map(part => capacity * (0.96).powi(part))
+  for (printed, actual) in printed_figures(Report(station, demands, 2, capacity / 20.0 + 1e-6)) {
+    expect (number(printed) - actual).abs() <= 0.0051 * actual
+  }
 }
