@@ -31,6 +31,7 @@
 14. If a report meets a demand, it has stages, and meets every smaller demand too. That's for a
     demand above 0, since one of 0 is met even where no pump can run.
 15. With a deadband and stages, each demand has a controller's row or is counted as passed over.
+16. No power or flow above 0 is more than about 0.5% off through being rounded for printing.
 
 ## Other rules
 - A demand means "at least this much, continuously", and plans are compared in kW. There's no limit
@@ -54,6 +55,10 @@
   its limits and its curves, the demand met, and the flow and power within 0.5% of the plan's.
   Rules 1 and 4 are about these speeds. The other printed figures, and rule 5, are about the plan
   before it's rounded.
+- Powers have the decimal places that give the table's last one four digits, and delivered flows and
+  pumps' flows have the table's step's, but each has at least one. Any of these that's above 0, and
+  either average, gets the fewest more with which its rounded figure shows three significant digits.
+  Zeros, "From", "Up to" and all other figures get no more.
 - A printed flow is never rounded to below its demand or its pump's minimum, which is printed in its
   place. The reach given for an unmet demand is the table's top flow, or the largest demand that's
   met if that's more.

@@ -57,7 +57,9 @@ loss, mark those pumps out of service and set `standby` to 0.
 
 Set the speeds just as they're printed. One has more than two decimal places when no hundredth was
 found that's safe and close enough, which is mostly at the very end of a stage. The other figures
-are for the speeds before rounding, and the station's flow and power are within 0.5% of them.
+are for the speeds before rounding, and the station's flow and power are within 0.5% of them. Powers
+and what's delivered are printed with at least three significant digits, which may add about another
+0.5%.
 
 The exit code is 0 if every demand is met, 1 if some can't be, 2 for a bad file or command line,
 and 3 if the output couldn't be written. A file name of `-` reads standard input.
@@ -259,8 +261,8 @@ plan's own speeds are printed in full. The check shares the reading of the curve
 - That a delay changes no other section of the report.
 - That a repeated flow costs little more than printing its rows.
 - Reading the file, the size of the table's step, the exit code, and turning the report into text.
-  That includes the "Delivered" columns, and printing a firm demand in place of the firm capacity.
-  The tests read the printed text back, and set the model to every speed in it.
+  That includes the "Delivered" columns, each figure's digits, and printing a firm demand in place
+  of the firm capacity. The tests read the printed text back, and set the model to every speed in it.
 
 The search samples the curves, more finely where they bend or have close points, and where the main
 comes close to what the pumps can deliver. It can still miss:

@@ -15,6 +15,9 @@ import ./station { Station }
 // The station's largest flow and power are shown with this many digits.
 const digits = 4
 
+// No power or flow above 0 is shown with fewer, which keeps it within about 0.5%.
+const fewest_digits = 3
+
 // A plan, and how the station runs at its speeds as they're printed. Rows that repeat share them.
 data Advice { plan: Frozen<Plan>, set: Frozen<Plan> }
 
@@ -473,7 +476,7 @@ fn span(from: Str, to: Str) -> Text {
 fn Report.tick_text(self, tick: Int) -> Text { @scale.flow(tick).to_fixed(@scale.places()) }
 
 fn Report.flow_text(self, flow: F64, least: F64) -> Text {
-  no_less_than(flow.to_fixed(max(@scale.places(), 1)), least)
+  no_less_than(figure(flow, max(@scale.places(), 1)), least)
 }
 
 // A figure that reaches `least` mustn't seem to fall short of it once it's rounded.
@@ -484,7 +487,21 @@ fn no_less_than(rounded: Str, least: F64) -> Text {
 
 fn Report.power_text(self, power: F64) -> Text {
   peak = @stages.last()?.stage.last.power else 0.0
-  power.to_fixed(max(Scale(peak, digits).places(), 1))
+  figure(power, max(Scale(peak, digits).places(), 1))
+}
+
+// A power or a flow with the usual places, or as few more as show enough of its digits.
+fn figure(amount: F64, usual_places: Int) -> Text {
+  var places = usual_places
+  loop {
+    text = amount.to_fixed(places)
+    if amount == 0.0 or significant_digits(text) >= fewest_digits { return text }
+    places += 1
+  }
+}
+
+fn significant_digits(number: Str) -> Int {
+  number.bytes[number.skip(0, ascii_set("0."))..].count(byte => byte.is_digit())
 }
 
 // An operator sets what's printed, so this has to read back as the very speed that was checked.

@@ -14,6 +14,13 @@ test speed_text {
   80.00000001 => "80.00000001"
 }
 
+test "a figure gets the fewest extra places that show three digits once it's rounded" {
+  amounts = [36.0, 2.0, 0.2434, 9.96, 9.94, 0.9996, 0.0999, 1e-6, 1234.56, 0.0]
+  expect amounts.map(amount => figure(amount, 1)).join(" ")
+    == "36.0 2.00 0.243 10.0 9.94 1.00 0.100 0.00000100 1234.6 0.0"
+  expect figure(0.5, 4) == "0.5000" and figure(0.0, 2) == "0.00"
+}
+
 // The tests below read the printed text as an operator would, and set the model to what it says.
 
 // A flow that's promised, the pumps and speeds for it, and the delivery and power that are stated.
