@@ -1317,3 +1317,14 @@ test "a small pump's figures have three digits, in every table and the averages"
     expect run_command("-", input: with_deadband(input, 2.0)) == CommandResult { stdout }
   })
 }
+
+test "a deadband or a minimum flow that's out of range isn't offered 0" with scenarios {
+  input = station_json([("South", south)], standby: 0, demands: [100.0])
+  reason = "must be from 0.000001 to 1000000000"
+  with_tool(() => {
+    expect run_command("-", input: with_deadband(input, -1.0))
+      == CommandResult { exit_code: 2, stderr: "pumpstage: -: \"deadband\": {reason}\n" }
+    expect run_command("-", input: input.replace(`"min_flow": 60`, `"min_flow": 10000000000`))
+      == CommandResult { exit_code: 2, stderr: "pumpstage: -: \"pumps[0].min_flow\": {reason}\n" }
+  })
+}

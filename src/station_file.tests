@@ -47,7 +47,7 @@ test "a deadband is optional, and has to be above 0 and in range" {
   expect complaint(`"standby": 1`, with_deadband + each("0", "-0.0"))
     == `"deadband": must be above 0`
   expect complaint(`"standby": 1`, with_deadband + each("-1", "1e-7", "1000000001"))
-    == `"deadband": must be 0, or from 0.000001 to 1000000000`
+    == `"deadband": must be from 0.000001 to 1000000000`
 }
 
 test "a delay is optional, and is a whole number from 0 up" {
@@ -93,7 +93,7 @@ test "each pump needs a name of its own" {
 test "a pump's limits have to make sense" {
   expect complaint(": 30,", ": 0,") == `"pumps[1].min_flow": must be above 0`
   expect complaint(": 30,", ": 91,") == "the min_flow of B is beyond the end of its curves"
-  expect complaint("105", each("59", "1450"))
+  expect complaint("105", each("59", "1450", "0", "-1", "1e10", `"NaN"`))
     == `"pumps[0].speed": must be in percent, with max from 2 to 200 and min no higher`
 }
 
