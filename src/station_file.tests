@@ -40,6 +40,39 @@ test "a number has to be in range" {
   expect complaint("120.5", "-5") == `"demands[1]": ` + reason
 }
 
+// It has every field. Only the first point of a curve is marked, since the others depend on it.
+const marked = `
+  {
+    "lift": <20>, "friction": [[<0>, <0>], [100, 8]], "standby": <0>, "demands": [<50>],
+    "deadband": <5>, "delay": <1>,
+    "pumps": [
+      {"name": "A", "min_flow": <20>, "speed": {"min": <60>, "max": <105>},
+       "head": [[<0>, <60>], [250, 10]], "efficiency": [[<0>, <5>], [240, 60]]}
+    ]
+  }
+  `
+
+// The message for that file with one of its marked numbers changed.
+fn complaint_at(position: Int, number: Str) -> Text {
+  var file = ""
+  for i, part in marked.split('>').list() {
+    (before, usual) = part.cut('<')
+    file += before + if i == position { number } else { usual else "" }
+  }
+
+  _ = parse(file) catch e { return e.message }
+  "accepted"
+}
+
+test "no message offers 0 for a number that can't be 0" {
+  position = each(0..marked.count("<"))
+  message = complaint_at(position, each("-1", "1e-7", "1e30"))
+  expect message != "accepted"
+  if message.words().any(word => word.trim_suffix(",") == "0") {
+    expect complaint_at(position, "0") == "accepted"
+  }
+}
+
 test "a deadband is optional, and has to be above 0 and in range" {
   with_deadband = `"standby": 1, "deadband": `
   expect parse(sample).deadband is none
