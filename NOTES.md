@@ -43,7 +43,8 @@
 - Pump names must differ by more than case or surrounding spaces.
 - A pump that's out of service still needs valid data.
 - Every number in the file but the delay is 0, or from 0.000001 to 1,000,000,000. The lift can't be
-  negative.
+  negative. A message doesn't offer 0 for a deadband, a minimum flow, a top speed or a pump's head,
+  which can never be 0.
 - A standby count above the number of pumps in service is refused as a bad file.
 - In a tie between combinations with as many pumps, the one whose last pump is earlier in the file
   wins.

@@ -5,26 +5,31 @@ import ./curve { Curve, Point, flows_rise }
 import ./pump { Pump }
 import ./station { Station }
 
-// The range is far wider than any station needs, and keeps all later arithmetic finite.
-type Amount = F64 where it == 0.0 or 1e-6 <= it <= 1e9, "must be 0, or from 0.000001 to 1000000000"
-type PositiveAmount = Amount where it > 0.0, "must be above 0"
+type Amount = F64 where is_in_range(it), "must be 0, or from 0.000001 to 1000000000"
+
+// The same for a number whose 0 is refused by a later rule, so this message mustn't offer it.
+type Magnitude = F64 where is_in_range(it), "must be from 0.000001 to 1000000000"
+type PositiveAmount = Magnitude where it > 0.0, "must be above 0"
 type Name = Text where is_printable(it), "can't be blank or have control characters"
 
 type Pair = (Amount, Amount)
 type Points = List<Pair> where flows_rise(plain(it)), "must be in order of rising flow"
-type PumpPoints = Points where it.size >= 2, "needs at least two points"
+type HeadPair = (Amount, Magnitude)
 
-type HeadPoints = PumpPoints
-  where is_head_curve(it), "must fall from each point to the next, and stay above 0"
+type HeadPoints = List<HeadPair>
+  where flows_rise(plain_heads(it)), "must be in order of rising flow",
+    it.size >= 2, "needs at least two points",
+    is_head_curve(it), "must fall from each point to the next, and stay above 0"
 
-type EfficiencyPoints = PumpPoints
-  where is_efficiency_curve(it), "must be in percent, up to 100, and can only be 0 at no flow"
+type EfficiencyPoints = Points
+  where it.size >= 2, "needs at least two points",
+    is_efficiency_curve(it), "must be in percent, up to 100, and can only be 0 at no flow"
 
 type FrictionPoints = Points
   where is_friction_curve(it), "needs a flow above 0, must be 0 at no flow, and can't fall"
 
 // The limits on `max` catch a speed that's given as a fraction or in rpm.
-data Speeds is Json { min: Amount, max: Amount }
+data Speeds is Json { min: Amount, max: F64 }
   where min <= max and 2.0 <= max <= 200.0,
     "must be in percent, with max from 2 to 200 and min no higher"
 
@@ -47,12 +52,15 @@ data StationFile is Json {
   delay: Size = 0,
 }
 
+// The range is far wider than any station needs, and keeps all later arithmetic finite.
+fn is_in_range(number: F64) -> Bool { number == 0.0 or 1e-6 <= number <= 1e9 }
+
 fn is_printable(name: Str) -> Bool {
   not unicode.trim(name).is_empty() and not name.char_list().any(c => c.is_unsafe_to_print())
 }
 
 // A head that rose with the flow would give a pump two flows at one pressure.
-fn is_head_curve(points: [Pair]) -> Bool {
+fn is_head_curve(points: [HeadPair]) -> Bool {
   points.all(((_, head)) => head > 0.0)
     and every i in 1..points.size { points[i].1 < points[i - 1].1 }
 }
@@ -113,10 +121,12 @@ pub fn parse(source: [u8]) -> Request {
 
 fn plain(points: [Pair]) -> List<Point> { points.map(((flow, value)) => (flow, value)) }
 
+fn plain_heads(points: [HeadPair]) -> List<Point> { points.map(((flow, head)) => (flow, head)) }
+
 fn PumpEntry.to_pump(self) -> Pump {
   pump = Pump {
     name: @name,
-    head: Curve.through(plain(@head)),
+    head: Curve.through(plain_heads(@head)),
     efficiency: Curve.through(plain(@efficiency)),
     min_flow: @min_flow,
     min_speed: @speed.min,

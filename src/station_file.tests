@@ -132,6 +132,8 @@ test "a pump's limits have to make sense" {
 
 test "a head curve has to fall as the flow rises" {
   head = "[[0, 50], [90, 30]]"
+  expect complaint(head, "[[0, 50], [90, -1]]")
+    == `"pumps[1].head[1][1]": must be from 0.000001 to 1000000000`
   expect complaint(head, "[[0, 50]]") == `"pumps[1].head": needs at least two points`
   expect complaint(head, "[[90, 30], [0, 50]]")
     == `"pumps[1].head": must be in order of rising flow`
