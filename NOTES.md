@@ -1,10 +1,9 @@
 # Notes
 
 ## Open questions about the spec
-- Should the controller wait even when its stage's pumps can't deliver the demand? The ticket for
-  `delay` makes no exception, but such a row would break rule 4, and the stage has no plan to show
-  for it. So the controller moves up at once. A real timer would leave the station short until it
-  ran out, and may make fewer starts than the report shows. To show that, rule 4 has to change.
+- Does a demand of 0 count in "if a report meets a demand, it has stages"? It's met by running no
+  pumps, even in a station where none can run, and there's then no stage to print. So rule 14 is
+  taken to be about demands above 0.
 
 ## Rules that must always hold
 1. No pump is told to run below its minimum flow or outside its speed range.
@@ -28,8 +27,7 @@
     by more than the deadband.
 13. A delay changes only the section "The controller, following the demands", and a delay of 0
     changes nothing.
-14. If a report meets a demand, it has stages, and meets every smaller demand too. That's for a
-    demand above 0, since one of 0 is met even where no pump can run.
+14. If a report meets a demand above 0, it has stages, and meets every smaller demand too.
 15. With a deadband and stages, each demand has a controller's row or is counted as passed over.
 16. No power or flow above 0 is more than about 0.5% off through being rounded for printing.
 
@@ -49,7 +47,7 @@
 - In a tie between combinations with as many pumps, the one whose last pump is earlier in the file
   wins.
 - The staging table runs up to the station's capacity, whatever the demands. Its step is the fourth
-  digit of that capacity, and a demand between two steps may get either neighbor's combination.
+  digit of that capacity, and a demand between two steps may get pumps that neither step has.
 - If a demand is met above the capacity that the search found, the capacity rises to that demand.
 - Printed speeds are in hundredths of a percent, rounded up where that's safe. Otherwise they're
   moved a little either way, or get more places, until the station settles with every pump within
@@ -105,8 +103,8 @@
   - A row that isn't outside clears the count, and so does any move. A row that's outside on the
     other side is the first of a new count.
   - The first row that's shown never waits, and nor does a demand of 0.
-  - A demand that the stage's pumps can't meet never waits either (rule 4). One that's above the
-    stage's "Up to" does wait, if they can meet it.
+  - A demand that the stage's pumps can't meet never waits either, since every row must deliver its
+    demand (rule 4). One that's above the stage's "Up to" does wait, if they can meet it.
   - A demand that's passed over neither counts nor clears the count.
 - A row that waits gives the stage that was kept, and that stage's plan for the demand. The starts
   and the average power are for the rows as they're shown. With a delay above 0, the section ends
