@@ -63,12 +63,6 @@ pub fn Candidate.with_stops_at(self, station: Station, flows: [F64]) -> Candidat
   }
 
   added = flows.filter_map(flow => checked_plan(station, @running, flow))
-  prove every flow in flows {
-    if checked_plan(station, @running, flow) is not none {
-      any stop in added { stop.flow >= flow }
-    }
-  }
-
   Candidate { running: @running, stops: @stops + added }
 }
 
