@@ -259,10 +259,12 @@ plan's own speeds are printed in full. The check shares the reading of the curve
 - That the controller's plan is its pumps' cheapest, the starts and averages, and the total of rows
   that waited. Its stages and waits are also compared with a separate model.
 - That a delay changes no other section of the report.
-- That a repeated flow costs little more than printing its rows.
+- That a repeated flow costs little more than printing its rows, and that the lines which are
+  repeated for it are its own. The proofs above cover its plans, though they're only solved once.
 - Reading the file, the size of the table's step, the exit code, and turning the report into text.
   That includes the "Delivered" columns, each figure's digits, and printing a firm demand in place
-  of the firm capacity. The tests read the printed text back, and set the model to every speed in it.
+  of the firm capacity. The tests read the printed text back, and set the model to every speed in
+  it.
 
 The search samples the curves, more finely where they bend or have close points, and where the main
 comes close to what the pumps can deliver. It can still miss:
