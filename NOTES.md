@@ -1,10 +1,5 @@
 # Notes
 
-## Open questions about the spec
-- Does a demand of 0 count in "if a report meets a demand, it has stages"? It's met by running no
-  pumps, even in a station where none can run, and there's then no stage to print. So rule 14 is
-  taken to be about demands above 0.
-
 ## Rules that must always hold
 1. No pump is told to run below its minimum flow or outside its speed range.
 2. The standby pumps I asked for are always left off, and a broken pump doesn't count as one.
@@ -61,7 +56,8 @@
 - A printed flow is never rounded to below its demand or its pump's minimum, which is printed in its
   place. The reach given for an unmet demand is the table's top flow, or the largest demand that's
   met if that's more.
-- Demands are answered in the file's order. A demand of 0 runs no pumps.
+- Demands are answered in the file's order. A demand of 0 runs no pumps, and is met even where there
+  are no stages.
 - A stage's "Delivered" is for its two ends, each written as it would be for a demand of that flow,
   or one figure if both read the same.
 - A *loss* is as many pumps in service as the standby count, running or not, failing together. After
