@@ -1,7 +1,8 @@
 import cli
 import io
 import system
-import ./report { Report }
+import ./report
+import ./solution { Solution }
 import ./station_file
 
 // Chooses which pumps to run, and how fast, to deliver each flow with the least electricity.
@@ -32,11 +33,11 @@ fn main() -> u8 {
     return complain(:bad_input, "{options.file.text()}: {e.message}")
   }
 
-  report =
-    Report(request.station, request.demands, deadband: request.deadband, delay: request.delay)
-  io.with_stdout(add => add(report.text())) catch e {
+  solution =
+    Solution(request.station, request.demands, deadband: request.deadband, delay: request.delay)
+  io.with_stdout(add => add(report.text_for(solution))) catch e {
     return complain(:output_lost, "the output is incomplete: {e}")
   }
 
-  if report.has_unmet_demand() { Exit.some_unmet.code } else { Exit.all_met.code }
+  if solution.has_unmet_demand() { Exit.some_unmet.code } else { Exit.all_met.code }
 }

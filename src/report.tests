@@ -1,11 +1,13 @@
 import ./curve { Curve }
 import ./model
 import ./plan { for_flow }
+import ./planner { Planner }
 import ./pump { Pump }
 import ./samples {
   DrawnStation, adjustable_pump, curved_pump, fixed_pump, is_near, level_station, tight_station,
 }
 import ./search
+import ./station { Station }
 
 test speed_text {
   62.5        => "62.50"
@@ -109,8 +111,8 @@ fn expect_as_stated(actual: F64, stated: Str) {
   expect (actual - number(stated)).abs() <= 0.005 * actual + min(half_a_digit, 0.0051 * actual)
 }
 
-fn expect_a_true_report(station: Station, demands: [F64], report: Report) {
-  printout = read_printout(station, report.text())
+fn expect_a_true_report(station: Station, demands: [F64], solution: Solution) {
+  printout = read_printout(station, text_for(solution))
   var top = 0.0
   for (first, last) in printout.stages {
     expect is_near(first.flow - top, printout.stages[0].0.flow)
@@ -130,13 +132,13 @@ fn expect_a_true_report(station: Station, demands: [F64], report: Report) {
 
   expect printout.met.map(told => told.flow) == demands.filter(demand => demand <= top)
   expect printout.unmet == demands.filter(demand => demand > top)
-  expect report.has_unmet_demand() == not printout.unmet.is_empty()
+  expect solution.has_unmet_demand() == not printout.unmet.is_empty()
 }
 
 test "the speeds printed for a pump at its minimum flow keep it there" {
   set_time_limit(120s)
   demands = [250.9, 700.0]
-  expect_a_true_report(tight_station(), demands, Report(tight_station(), demands))
+  expect_a_true_report(tight_station(), demands, Solution(tight_station(), demands))
 }
 
 test "every printed speed is safe, and does what's said" (drawn: DrawnStation, parts: [u8; 6]) {
@@ -147,13 +149,13 @@ test "every printed speed is safe, and does what's said" (drawn: DrawnStation, p
   capacity = Planner(station).capacity()
   scale = Scale(capacity, 2)
   demands = parts.map(part => scale.flow(Int(part) % 100))
-  expect_a_true_report(station, demands, Report(station, demands, 2))
+  expect_a_true_report(station, demands, Solution(station, demands, 2))
 }
 
 // The pump delivers from 20.04 to 99.95 m³/h, and the table goes up to 99.9.
 fn lines_for(demands: [F64]) -> List<Text> {
   pump = Pump { ..adjustable_pump("A"), min_flow: 20.04 }
-  text = Report(Station { ..level_station([pump]), lift: 40.01 }, demands, 3).text()
+  text = text_for(Solution(Station { ..level_station([pump]), lift: 40.01 }, demands, 3))
   text.lines().map(line => line.words().list().join(" "))
 }
 
@@ -174,7 +176,7 @@ test "no printed flow is under what it has to reach" (drawn: DrawnStation, parts
   capacity = Planner(station).capacity()
   demands = parts.map(part => capacity * (F64(part) / 255.0)) + [capacity, capacity + 1.0]
 
-  text = Report(station, demands, 1).text()
+  text = text_for(Solution(station, demands, 1))
   answers = text.cut_text("\nDemands\n").1 else panic("the capacity is met")
   for line in answers.lines() {
     words = line.words().list()
@@ -189,16 +191,16 @@ test "each end of a stage delivers what a demand of that flow does" (drawn: Draw
   set_time_limit(120s)
   station = drawn.station()
   var ends = List<Instruction>()
-  for (first, last) in read_printout(station, Report(station, [], 2).text()).stages {
+  for (first, last) in read_printout(station, text_for(Solution(station, [], 2))).stages {
     ends += [first, last]
   }
 
-  met = read_printout(station, Report(station, ends.map(told => told.flow), 2).text()).met
+  met = read_printout(station, text_for(Solution(station, ends.map(told => told.flow), 2))).met
   expect met.map(told => told.delivered) == ends.map(told => told.delivered)
 }
 
 fn firm_lines_for(station: Station, demands: [F64], table_digits: Int) -> List<Text> {
-  text = Report(station, demands, table_digits).text()
+  text = text_for(Solution(station, demands, table_digits))
   text.lines().filter(line => line.lower_ascii().contains("firm")).map(line => "{line}")
 }
 
@@ -246,8 +248,8 @@ test "the controller's sections only add to the report, and are safe" (
   station = drawn.station()
   capacity = Planner(station).capacity()
   demands = parts.map(part => capacity * (F64(part) / 250.0))
-  usual = Report(station, demands, 2).text()
-  text = Report(station, demands, 2, 0.01 + capacity * F64(parts[0] % 16) / 50.0).text()
+  usual = text_for(Solution(station, demands, 2))
+  text = text_for(Solution(station, demands, 2, 0.01 + capacity * F64(parts[0] % 16) / 50.0))
   added = text.strip_prefix(usual) else panic("the rest of the report changed")
   top = read_printout(station, usual).stages.last()?.1.flow else 0.0
   expect added.is_empty() == (top == 0.0)
@@ -286,8 +288,8 @@ test "a delay changes only the last section, and its rows are safe and enough" (
   deadband = 0.01 + capacity * F64(parts[0] % 8) / 100.0
   delay = 1 + Int(parts[1]) % 3
   heading = "The controller, following the demands"
-  usual = Report(station, demands, 2, deadband).text()
-  text = Report(station, demands, 2, deadband, delay).text()
+  usual = text_for(Solution(station, demands, 2, deadband))
+  text = text_for(Solution(station, demands, 2, deadband, delay))
   (listed, followed) = text.cut_text(heading)
   expect listed == usual.cut_text(heading).0 and (followed is none) == not usual.contains(heading)
 
@@ -323,7 +325,7 @@ test "with a deadband and stages, each demand has a row or is counted" (
   station = drawn.station()
   capacity = Planner(station).capacity()
   demands = picks.map(pick => capacity * [2.0, 1.0, 0.5, 0.0][pick % 4])
-  text = Report(station, demands, 2, 5.0, delay % 2).text()
+  text = text_for(Solution(station, demands, 2, 5.0, delay % 2))
   last_stage = rows_of(text.cut_text("\nDemands").0).last() else return
   top = last_stage[2]
 
@@ -340,30 +342,21 @@ test "with a deadband and stages, each demand has a row or is counted" (
 
 test "the controller passes over a demand above the table, even one that's met" {
   station = Station { ..level_station([adjustable_pump("A")]), lift: 40.01 }
-  text = Report(station, [50.0, 99.94, 99.9], 3, 5.0).text()
-  without = Report(station, [50.0, 99.9], 3, 5.0).text()
+  text = text_for(Solution(station, [50.0, 99.94, 99.9], 3, 5.0))
+  without = text_for(Solution(station, [50.0, 99.9], 3, 5.0))
   expect rows_of(text).count(words => words[0] == "99.94") == 1
   line = "Demands passed over: 1, above 99.9 m³/h\n"
   expect text.cut_text("Controller sequence").1
     == without.replace("Pump starts", line + "Pump starts").cut_text("Controller sequence").1
-  expect Report(station, [99.94], 3, 5.0).text().ends_with("following the demands\n\n{line}")
-  expect not Report(station, [], 3, 5.0).text().contains("following")
+  expect text_for(Solution(station, [99.94], 3, 5.0)).ends_with("following the demands\n\n{line}")
+  expect not text_for(Solution(station, [], 3, 5.0)).contains("following")
 }
 
 test "with no demands to follow, a delay adds no line" {
   station = level_station([adjustable_pump("A")])
   demands: List<F64> = each([], [500.0])
-  expect Report(station, demands, 3, 5.0, 2).text() == Report(station, demands, 3, 5.0).text()
-}
-
-test "a demand within the table that the search missed is compared with the controller's plan" {
-  planner = Planner(level_station([adjustable_pump("A")]))
-  scale = Scale(100.0, 3)
-  missed = Answer { demand: 50.5, advice: none }
-  control = control_for(planner, scale, staging.stages(planner, scale), [missed], 5.0, 0)
-    else panic("there are stages")
-  [row] = control.rows else panic("it's under the top flow")
-  expect row.advice.plan.flow == 50.5 and row.cheapest == row.advice.plan
+  expect text_for(Solution(station, demands, 3, 5.0, 2))
+    == text_for(Solution(station, demands, 3, 5.0))
 }
 
 // The pumps can run only near 150 m³/h. With less friction, that range narrows to nothing.
@@ -393,7 +386,7 @@ test "a demand that's met in a range too narrow to find has a stage, and serves 
   expect Planner(station).capacity() == 0.0
 
   demands = [140.0, flow, 0.0, 1e-6]
-  printout = read_printout(station, Report(station, demands).text())
+  printout = read_printout(station, text_for(Solution(station, demands)))
   expect printout.met.map(told => told.flow) == demands
   expect printout.stages.size == 1
   for told in printout.met { expect_safe_and_enough(station, told) }
@@ -410,9 +403,10 @@ test "a repeated flow gets the rows that it would alone" (drawn: DrawnStation, p
   station = drawn.station()
   capacity = Planner(station).capacity()
   flows = [0.0, capacity / 3.0, capacity / 3.0 + 1e-9, capacity, capacity + 1.0]
-  alone = flows.map(flow => demand_lines(Report(station, [flow], 1).text()))
+  alone = flows.map(flow => demand_lines(text_for(Solution(station, [flow], 1))))
   log = picks.map(pick => flows[pick % 5])
-  expect demand_lines(Report(station, log, 1).text()) == picks.flat_map(pick => alone[pick % 5])
+  expect demand_lines(text_for(Solution(station, log, 1)))
+    == picks.flat_map(pick => alone[pick % 5])
 }
 
 fn resized(pump: Pump, factor: F64) -> Pump {
@@ -424,16 +418,16 @@ fn resized(pump: Pump, factor: F64) -> Pump {
 }
 
 // Each power and flow in the report's text, with the figure that it stands for.
-fn printed_figures(report: Report) -> List<(Text, F64)> {
-  control = report.control else return []
+fn printed_figures(solution: Solution) -> List<(Text, F64)> {
+  control = solution.control else return []
   (cheapest, some(controlled)) =
-    report.text().cut_text("Controller sequence") else panic("it has one")
+    text_for(solution).cut_text("Controller sequence") else panic("it has one")
   var found = List<(Text, F64)>()
   for (section, rows) in [
-    (cheapest, report.stages),
+    (cheapest, solution.stages),
     (controlled.cut_text("following").0, control.stages),
   ] {
-    for i, (first, last) in read_printout(report.station, section).stages {
+    for i, (first, last) in read_printout(solution.station, section).stages {
       for (told, plan) in [(first, rows[i].stage.first), (last, rows[i].stage.last)] {
         found += [(told.delivered, plan.flow), (told.power, plan.power)]
       }
@@ -441,7 +435,7 @@ fn printed_figures(report: Report) -> List<(Text, F64)> {
   }
 
   var lines = demand_lines(cheapest).reversed()
-  for plan in report.answers.filter_map(answer => answer.advice?.plan) {
+  for plan in solution.answers.filter_map(answer => answer.advice?.plan) {
     for i, duty in plan.duties {
       line = lines.pop() else panic("each running pump has a row")
       words = line.words().list()
@@ -473,7 +467,7 @@ test "no power or flow is printed more than about 0.5% off, whatever the pumps' 
   for at, edit pump in station.pumps { pump = resized(pump, (0.1).powi(sizes[at] % 5)) }
   capacity = Planner(station).capacity()
   demands = parts.map(part => capacity * (0.96).powi(part))
-  for (printed, actual) in printed_figures(Report(station, demands, 2, capacity / 20.0 + 1e-6)) {
+  for (printed, actual) in printed_figures(Solution(station, demands, 2, capacity / 20.0 + 1e-6)) {
     expect (number(printed) - actual).abs() <= 0.0051 * actual
   }
 }

@@ -8,6 +8,9 @@ import ./planner { Planner }
 import ./safety
 import ./station { Station }
 
+// The station's largest flow and power are shown with this many digits.
+pub const usual_digits = 4
+
 // A combination is solved again once this fraction of its last known power would be the best. That
 // leaves room for a tie, and for the solver's own error.
 const contending = 0.998

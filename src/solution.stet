@@ -1,0 +1,251 @@
+// Works out everything that the report says about a station and its demands.
+import ./bands
+import ./controller { Response }
+import ./firm { Cover }
+import ./plan { Plan }
+import ./planner { Planner }
+import ./repeats
+import ./safety
+import ./sequence
+import ./setting
+import ./staging { Scale, Stage }
+import ./station { Station }
+
+// A plan, and how the station runs at its speeds as they're printed. Rows that repeat share them.
+pub data Advice { plan: Frozen<Plan>, set: Frozen<Plan> }
+
+// A stage, and the same for its two ends.
+pub data StageRow { stage: Stage, first_set: Plan, last_set: Plan }
+
+pub data Answer { demand: F64, advice: Advice? }
+
+// What the controller does for a demand, and the plan that it's compared with.
+pub data ControlRow {
+  demand: F64,
+  stage_at: Int,
+  has_waited: Bool,
+  advice: Advice,
+  cheapest: Frozen<Plan>,
+}
+
+// What a deadband adds to the report.
+pub data Control {
+  deadband_ticks: Int,
+  delay: Size,
+  stages: List<StageRow>,
+  rows: List<ControlRow>,
+  passed_over: Int,  // How many demands are above the table, and have no row.
+}
+
+pub type Solution {
+  pub readonly station: Station,
+  pub readonly scale: Scale,
+  pub readonly stages: List<StageRow>,
+  pub readonly answers: List<Answer>,
+  pub readonly cover: Cover,
+  pub readonly control: Control?,
+}
+  // Every speed that's printed comes from one of these.
+  claim every row in @stages {
+    is_safe_to_set(@station, @scale.flow(row.stage.first_tick), row.first_set, row.stage.first)
+      and is_safe_to_set(@station, @scale.flow(row.stage.last_tick), row.last_set, row.stage.last)
+  }
+  claim every answer in @answers {
+    if answer.advice is some(advice) {
+      is_safe_to_set(@station, answer.demand, advice.set, advice.plan)
+    }
+  }
+  claim if @control is some(control) { is_safe_to_follow(@station, @scale, control) }
+
+spec fn is_safe_to_follow(station: Station, scale: Scale, control: Control) -> Bool {
+  (every row in control.stages {
+    is_safe_to_set(station, scale.flow(row.stage.first_tick), row.first_set, row.stage.first)
+      and is_safe_to_set(station, scale.flow(row.stage.last_tick), row.last_set, row.stage.last)
+  })
+    and every row in control.rows {
+      is_safe_to_set(station, row.demand, row.advice.set, row.advice.plan)
+    }
+}
+
+spec fn is_safe_to_set(station: Station, demand: F64, set: Plan, plan: Plan) -> Bool {
+  safety.is_sound(station, demand, set)
+    and safety.keeps_limits(station, set)
+    and set.flow >= demand
+    and setting.stands_for(set, plan)
+}
+
+// Tests ask for fewer digits, which makes for fewer flows to try.
+pub fn Solution.new(
+  station: Station,
+  demands: [F64],
+  table_digits: Int = staging.usual_digits,
+  deadband: F64? = none,
+  delay: Size = 0,
+) -> Solution {
+  spec fresh_planner = Planner(station).knowing(demands)
+  claim identical(result.station, station)
+
+  // It has the planner's stages, and its answer for each demand, in order.
+  claim identical(result.stages.map(row => row.stage), staging.stages(fresh_planner, result.scale))
+  claim result.answers.size == demands.size and every i, answer in result.answers {
+    identical(answer.demand, demands[i])
+      and identical(answer.advice?.plan, fresh_planner.best(demands[i]))
+  }
+
+  // If it meets a flow, it meets every smaller demand, and has a capacity. It then has stages, so
+  // long as the first step is within that capacity, which the prover can't work out from a
+  // logarithm.
+  claim every met in result.answers {
+    if met.advice is not none and met.demand > 0.0 {
+      met.demand <= fresh_planner.capacity() and every other in result.answers {
+        if other.demand <= met.demand { other.advice is not none }
+      }
+    }
+  }
+
+  claim if 0.0 < result.scale.flow(1) <= fresh_planner.capacity() { not result.stages.is_empty() }
+
+  // Its cover is for that table, and for the demands that are met.
+  claim identical(
+    result.cover,
+    firm.cover(
+      fresh_planner,
+      result.scale,
+      result.stages.last()?.stage.last_tick else 0,
+      result.answers.filter(answer => answer.advice is not none).map(answer => answer.demand),
+    ),
+  )
+
+  // Its controller is for that table and those answers.
+  claim identical(
+    result.control,
+    control_for(
+      fresh_planner,
+      result.scale,
+      staging.stages(fresh_planner, result.scale),
+      result.answers,
+      deadband,
+      delay,
+    ),
+  )
+
+  planner = Planner(station).knowing(demands)
+  scale = Scale(planner.capacity(), table_digits)
+  cheapest = staging.stages(planner, scale)
+  stages = cheapest.map(stage => row_for(station, scale, stage))
+  answers = answers_for(planner, demands)
+  cover = firm.cover(planner, scale, stages.last()?.stage.last_tick else 0, met_demands(answers))
+  control = control_for(planner, scale, cheapest, answers, deadband, delay)
+  Solution { station, scale, stages, answers, cover, control }
+}
+
+fn control_for(
+  planner: Planner,
+  scale: Scale,
+  stages: [Stage],
+  answers: [Answer],
+  deadband: F64?,
+  delay: Size,
+) -> Control? {
+  proved require bands.is_table(stages, planner, scale)
+  claim (result is none) == (stages.is_empty() or deadband is none)
+  claim if result is some(control) { is_safe_to_follow(planner.station, scale, control) }
+  claim if result is some(control) { control.rows.size + control.passed_over == answers.size }
+
+  // It has the sequence for no less than the deadband, and a row for each demand within the table.
+  claim if result is some(control) and deadband is some(least) {
+    sequenced = sequence.rungs(planner, scale, stages, control.deadband_ticks)
+    flows = answers
+      .filter(answer => answer.demand <= scale.flow(stages[stages.size - 1].last_tick))
+      .map(answer => answer.demand)
+    settled = controller.follow(planner, scale, sequenced, flows, delay)
+    not (scale.flow(control.deadband_ticks) < least)
+      and control.delay == delay
+      and control.stages.size == sequenced.size
+      and (every i, row in control.stages {
+        identical(row.stage, sequenced[i].stage(planner, scale))
+      })
+      and control.rows.size == flows.size
+      and every i, row in control.rows {
+        identical(row.demand, flows[i])
+          and row.stage_at == settled[i].at
+          and row.has_waited == (settled[i].wait is not none)
+          and identical(row.advice.plan, settled[i].plan)
+      }
+  }
+
+  top = try stages.last()
+  deadband_ticks = scale.ticks_to_reach(try deadband)
+  rungs = sequence.rungs(planner, scale, stages, deadband_ticks)
+  followed = answers.filter(answer => answer.demand <= scale.flow(top.last_tick))
+  responses = controller.follow(planner, scale, rungs, followed.map(answer => answer.demand), delay)
+  advice = repeats.map(
+    List.filled_by(followed.size, i => i),
+    i => (responses[i].at, followed[i].demand.bits()),
+    i => advice_for(planner.station, followed[i].demand, responses[i].plan),
+  )
+
+  Control {
+    deadband_ticks,
+    delay,
+    stages: rungs.map(rung => row_for(planner.station, scale, rung.stage(planner, scale))),
+    rows: List.filled_by(followed.size, i => control_row(followed[i], responses[i], advice[i])),
+    passed_over: answers.size - followed.size,
+  }
+}
+
+fn control_row(answer: Answer, response: Response, advice: Advice) -> ControlRow {
+  ControlRow {
+    demand: answer.demand,
+    stage_at: response.at,
+    has_waited: response.wait is not none,
+    advice,
+
+    // If the search missed a flow between two steps, the controller's is the only plan for it.
+    cheapest: answer.advice?.plan else response.plan,
+  }
+}
+
+fn row_for(station: Station, scale: Scale, stage: Stage) -> StageRow {
+  StageRow {
+    stage,
+    first_set: setting.rounded(station, scale.flow(stage.first_tick), stage.first),
+    last_set: setting.rounded(station, scale.flow(stage.last_tick), stage.last),
+  }
+}
+
+// The planner has already tried the demands that are above its capacity, so those are skipped.
+fn answers_for(planner: Planner, demands: [F64]) -> List<Answer> {
+  proved require every demand in demands {
+    if demand > 0.0 and planner.best(demand) is not none { demand <= planner.capacity() }
+  }
+
+  claim result.size == demands.size and every i, answer in result {
+    identical(answer.demand, demands[i])
+      and identical(answer.advice?.plan, planner.best(demands[i]))
+  }
+
+  claim every answer in result {
+    if answer.advice is some(advice) {
+      is_safe_to_set(planner.station, answer.demand, advice.set, advice.plan)
+    }
+  }
+
+  repeats.map(demands, demand => demand.bits(), demand => answer_for(planner, demand))
+}
+
+fn answer_for(planner: Planner, demand: F64) -> Answer {
+  if demand > 0.0 and demand > planner.capacity() { return Answer { demand, advice: none } }
+  plan = planner.best(demand) else return Answer { demand, advice: none }
+  Answer { demand, advice: advice_for(planner.station, demand, Frozen.of(plan)) }
+}
+
+fn advice_for(station: Station, demand: F64, plan: Frozen<Plan>) -> Advice {
+  Advice { plan, set: Frozen.of(setting.rounded(station, demand, plan)) }
+}
+
+pub fn met_demands(answers: [Answer]) -> List<F64> {
+  answers.filter(answer => answer.advice is not none).map(answer => answer.demand)
+}
+
+pub fn Solution.has_unmet_demand(self) -> Bool { @answers.any(answer => answer.advice is none) }
