@@ -1,10 +1,11 @@
 // Lays out a solution as text for the operator.
 import unicode { Align }
+import ./advice { Advice, StageAdvice }
 import ./controller
 import ./plan { Plan }
 import ./repeats { Distinct }
 import ./setting
-import ./solution { Advice, Control, ControlRow, Solution, StageRow, met_demands }
+import ./solution { Control, ControlRow, Solution, met_demands }
 import ./staging { Scale }
 
 // No power or flow above 0 is shown with fewer digits, which keeps it within about 0.5%.
@@ -38,23 +39,23 @@ fn staging_table(solution: Solution) -> Text {
   stage_table(solution, solution.stages)
 }
 
-fn stage_table(solution: Solution, stages: [StageRow]) -> Text {
+fn stage_table(solution: Solution, stages: [StageAdvice]) -> Text {
   var rows: List<List<Text>> = [
     ["Stage", "From", "Up to", "Delivered", "Power", "Pumps and their speeds"],
     ["", "m³/h", "m³/h", "m³/h", "kW", "%"],
   ]
-  for at, row in stages {
-    stage = row.stage
+  for at, stage in stages {
+    (first, last) = (stage.first.plan, stage.last.plan)
     rows.push([
       "{at + 1}",
       tick_text(solution, stage.first_tick),
       tick_text(solution, stage.last_tick),
       span(
-        flow_text(solution, stage.first.flow, solution.scale.flow(stage.first_tick)),
-        flow_text(solution, stage.last.flow, solution.scale.flow(stage.last_tick)),
+        flow_text(solution, first.flow, solution.scale.flow(stage.first_tick)),
+        flow_text(solution, last.flow, solution.scale.flow(stage.last_tick)),
       ),
-      span(power_text(solution, stage.first.power), power_text(solution, stage.last.power)),
-      speed_spans(solution, row.first_set, row.last_set),
+      span(power_text(solution, first.power), power_text(solution, last.power)),
+      speed_spans(solution, stage.first.set, stage.last.set),
     ])
   }
 
@@ -131,10 +132,8 @@ fn plan_rows(solution: Solution, demand: F64, advice: Advice) -> List<List<Text>
 
 fn unmet_lines(solution: Solution) -> Text {
   reason = if solution.stages.last() is some(top) {
-    reach = no_less_than(
-      tick_text(solution, top.stage.last_tick),
-      met_demands(solution.answers).max() else 0.0,
-    )
+    reach =
+      no_less_than(tick_text(solution, top.last_tick), met_demands(solution.answers).max() else 0.0)
     "the allowed combinations reach only {reach} m³/h"
   } else {
     "no allowed combination can run"
@@ -169,7 +168,7 @@ fn control_sections(solution: Solution, control: Control) -> Text {
 
 fn passed_over_line(solution: Solution, control: Control) -> Text {
   top = solution.stages.last() else panic("a controller needs stages")
-  "Demands passed over: {control.passed_over}, above {tick_text(solution, top.stage.last_tick)} m³/h\n"
+  "Demands passed over: {control.passed_over}, above {tick_text(solution, top.last_tick)} m³/h\n"
 }
 
 fn control_table(solution: Solution, followed: [ControlRow]) -> Text {
@@ -252,7 +251,7 @@ fn no_less_than(rounded: Str, least: F64) -> Text {
 }
 
 fn power_text(solution: Solution, power: F64) -> Text {
-  peak = solution.stages.last()?.stage.last.power else 0.0
+  peak = solution.stages.last()?.last.plan.power else 0.0
   figure(power, max(Scale(peak, staging.usual_digits).places(), 1))
 }
 

@@ -428,7 +428,7 @@ fn printed_figures(solution: Solution) -> List<(Text, F64)> {
     (controlled.cut_text("following").0, control.stages),
   ] {
     for i, (first, last) in read_printout(solution.station, section).stages {
-      for (told, plan) in [(first, rows[i].stage.first), (last, rows[i].stage.last)] {
+      for (told, plan) in [(first, rows[i].first.plan), (last, rows[i].last.plan)] {
         found += [(told.delivered, plan.flow), (told.power, plan.power)]
       }
     }

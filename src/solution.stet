@@ -1,23 +1,20 @@
 // Works out everything that the report says about a station and its demands.
+import ./advice { Advice, StageAdvice }
 import ./bands
 import ./controller { Response }
 import ./firm { Cover }
 import ./plan { Plan }
 import ./planner { Planner }
 import ./repeats
-import ./safety
 import ./sequence
-import ./setting
 import ./staging { Scale, Stage }
 import ./station { Station }
 
-// A plan, and how the station runs at its speeds as they're printed. Rows that repeat share them.
-pub data Advice { plan: Frozen<Plan>, set: Frozen<Plan> }
-
-// A stage, and the same for its two ends.
-pub data StageRow { stage: Stage, first_set: Plan, last_set: Plan }
-
 pub data Answer { demand: F64, advice: Advice? }
+
+spec fn Answer.is_safe(self, station: Station) -> Bool {
+  if @advice is some(advice) { advice.is_safe(station, @demand) }
+}
 
 // What the controller does for a demand, and the plan that it's compared with.
 pub data ControlRow {
@@ -32,47 +29,28 @@ pub data ControlRow {
 pub data Control {
   deadband_ticks: Int,
   delay: Size,
-  stages: List<StageRow>,
+  stages: List<StageAdvice>,
   rows: List<ControlRow>,
   passed_over: Int,  // How many demands are above the table, and have no row.
+}
+
+spec fn Control.is_safe(self, station: Station, scale: Scale) -> Bool {
+  (every stage in @stages { stage.is_safe(station, scale) })
+    and every row in @rows { row.advice.is_safe(station, row.demand) }
 }
 
 pub type Solution {
   pub readonly station: Station,
   pub readonly scale: Scale,
-  pub readonly stages: List<StageRow>,
+  pub readonly stages: List<StageAdvice>,
   pub readonly answers: List<Answer>,
   pub readonly cover: Cover,
   pub readonly control: Control?,
 }
   // Every speed that's printed comes from one of these.
-  claim every row in @stages {
-    is_safe_to_set(@station, @scale.flow(row.stage.first_tick), row.first_set, row.stage.first)
-      and is_safe_to_set(@station, @scale.flow(row.stage.last_tick), row.last_set, row.stage.last)
-  }
-  claim every answer in @answers {
-    if answer.advice is some(advice) {
-      is_safe_to_set(@station, answer.demand, advice.set, advice.plan)
-    }
-  }
-  claim if @control is some(control) { is_safe_to_follow(@station, @scale, control) }
-
-spec fn is_safe_to_follow(station: Station, scale: Scale, control: Control) -> Bool {
-  (every row in control.stages {
-    is_safe_to_set(station, scale.flow(row.stage.first_tick), row.first_set, row.stage.first)
-      and is_safe_to_set(station, scale.flow(row.stage.last_tick), row.last_set, row.stage.last)
-  })
-    and every row in control.rows {
-      is_safe_to_set(station, row.demand, row.advice.set, row.advice.plan)
-    }
-}
-
-spec fn is_safe_to_set(station: Station, demand: F64, set: Plan, plan: Plan) -> Bool {
-  safety.is_sound(station, demand, set)
-    and safety.keeps_limits(station, set)
-    and set.flow >= demand
-    and setting.stands_for(set, plan)
-}
+  claim every stage in @stages { stage.is_safe(@station, @scale) }
+  claim every answer in @answers { answer.is_safe(@station) }
+  claim if @control is some(control) { control.is_safe(@station, @scale) }
 
 // Tests ask for fewer digits, which makes for fewer flows to try.
 pub fn Solution.new(
@@ -86,7 +64,9 @@ pub fn Solution.new(
   claim identical(result.station, station)
 
   // It has the planner's stages, and its answer for each demand, in order.
-  claim identical(result.stages.map(row => row.stage), staging.stages(fresh_planner, result.scale))
+  spec table = staging.stages(fresh_planner, result.scale)
+  claim result.stages.size == table.size
+    and every i, stage in result.stages { stage.is_for(table[i]) }
   claim result.answers.size == demands.size and every i, answer in result.answers {
     identical(answer.demand, demands[i])
       and identical(answer.advice?.plan, fresh_planner.best(demands[i]))
@@ -111,7 +91,7 @@ pub fn Solution.new(
     firm.cover(
       fresh_planner,
       result.scale,
-      result.stages.last()?.stage.last_tick else 0,
+      result.stages.last()?.last_tick else 0,
       result.answers.filter(answer => answer.advice is not none).map(answer => answer.demand),
     ),
   )
@@ -119,22 +99,15 @@ pub fn Solution.new(
   // Its controller is for that table and those answers.
   claim identical(
     result.control,
-    control_for(
-      fresh_planner,
-      result.scale,
-      staging.stages(fresh_planner, result.scale),
-      result.answers,
-      deadband,
-      delay,
-    ),
+    control_for(fresh_planner, result.scale, table, result.answers, deadband, delay),
   )
 
   planner = Planner(station).knowing(demands)
   scale = Scale(planner.capacity(), table_digits)
   cheapest = staging.stages(planner, scale)
-  stages = cheapest.map(stage => row_for(station, scale, stage))
+  stages = cheapest.map(stage => StageAdvice(station, scale, stage))
   answers = answers_for(planner, demands)
-  cover = firm.cover(planner, scale, stages.last()?.stage.last_tick else 0, met_demands(answers))
+  cover = firm.cover(planner, scale, stages.last()?.last_tick else 0, met_demands(answers))
   control = control_for(planner, scale, cheapest, answers, deadband, delay)
   Solution { station, scale, stages, answers, cover, control }
 }
@@ -149,7 +122,7 @@ fn control_for(
 ) -> Control? {
   proved require bands.is_table(stages, planner, scale)
   claim (result is none) == (stages.is_empty() or deadband is none)
-  claim if result is some(control) { is_safe_to_follow(planner.station, scale, control) }
+  claim if result is some(control) { control.is_safe(planner.station, scale) }
   claim if result is some(control) { control.rows.size + control.passed_over == answers.size }
 
   // It has the sequence for no less than the deadband, and a row for each demand within the table.
@@ -162,9 +135,7 @@ fn control_for(
     not (scale.flow(control.deadband_ticks) < least)
       and control.delay == delay
       and control.stages.size == sequenced.size
-      and (every i, row in control.stages {
-        identical(row.stage, sequenced[i].stage(planner, scale))
-      })
+      and (every i, stage in control.stages { stage.is_for(sequenced[i].stage(planner, scale)) })
       and control.rows.size == flows.size
       and every i, row in control.rows {
         identical(row.demand, flows[i])
@@ -182,13 +153,13 @@ fn control_for(
   advice = repeats.map(
     List.filled_by(followed.size, i => i),
     i => (responses[i].at, followed[i].demand.bits()),
-    i => advice_for(planner.station, followed[i].demand, responses[i].plan),
+    i => Advice(planner.station, followed[i].demand, responses[i].plan),
   )
 
   Control {
     deadband_ticks,
     delay,
-    stages: rungs.map(rung => row_for(planner.station, scale, rung.stage(planner, scale))),
+    stages: rungs.map(rung => StageAdvice(planner.station, scale, rung.stage(planner, scale))),
     rows: List.filled_by(followed.size, i => control_row(followed[i], responses[i], advice[i])),
     passed_over: answers.size - followed.size,
   }
@@ -206,14 +177,6 @@ fn control_row(answer: Answer, response: Response, advice: Advice) -> ControlRow
   }
 }
 
-fn row_for(station: Station, scale: Scale, stage: Stage) -> StageRow {
-  StageRow {
-    stage,
-    first_set: setting.rounded(station, scale.flow(stage.first_tick), stage.first),
-    last_set: setting.rounded(station, scale.flow(stage.last_tick), stage.last),
-  }
-}
-
 // The planner has already tried the demands that are above its capacity, so those are skipped.
 fn answers_for(planner: Planner, demands: [F64]) -> List<Answer> {
   proved require every demand in demands {
@@ -225,11 +188,7 @@ fn answers_for(planner: Planner, demands: [F64]) -> List<Answer> {
       and identical(answer.advice?.plan, planner.best(demands[i]))
   }
 
-  claim every answer in result {
-    if answer.advice is some(advice) {
-      is_safe_to_set(planner.station, answer.demand, advice.set, advice.plan)
-    }
-  }
+  claim every answer in result { answer.is_safe(planner.station) }
 
   repeats.map(demands, demand => demand.bits(), demand => answer_for(planner, demand))
 }
@@ -237,11 +196,7 @@ fn answers_for(planner: Planner, demands: [F64]) -> List<Answer> {
 fn answer_for(planner: Planner, demand: F64) -> Answer {
   if demand > 0.0 and demand > planner.capacity() { return Answer { demand, advice: none } }
   plan = planner.best(demand) else return Answer { demand, advice: none }
-  Answer { demand, advice: advice_for(planner.station, demand, Frozen.of(plan)) }
-}
-
-fn advice_for(station: Station, demand: F64, plan: Frozen<Plan>) -> Advice {
-  Advice { plan, set: Frozen.of(setting.rounded(station, demand, plan)) }
+  Answer { demand, advice: Advice(planner.station, demand, plan) }
 }
 
 pub fn met_demands(answers: [Answer]) -> List<F64> {
