@@ -1,6 +1,8 @@
 // What a controller does with the sequence, as the demand changes.
+import ./advice { Advice }
 import ./plan { Plan }
 import ./planner { Planner }
+import ./repeats { Memo }
 import ./safety
 import ./sequence { Rung }
 import ./staging { Scale }
@@ -12,16 +14,15 @@ pub type Side = below | above
 pub data Wait { side: Side, rows: Size }
 
 // The rung that the controller is in for a demand, and how it runs the pumps there.
-pub data Response { at: Int, plan: Frozen<Plan>, wait: Wait? }
+pub data Response { at: Int, advice: Advice, wait: Wait? }
 
-// The plans that have been asked for so far, by their rung's position and their demand's bits.
-type Known = Map<(Int, u64), Frozen<Plan>?>
-
-spec fn is_up_to_date(known: Known, planner: Planner, rungs: [Rung]) -> Bool {
-  every (at, bits), plan in known {
-    0 <= at < rungs.size
-      and plan_at(planner, rungs[at], F64.from_bits(bits)) returns _
-      and identical(plan, plan_at(planner, rungs[at], F64.from_bits(bits)))
+// There's a memo of `advice_at` for each rung.
+spec fn are_memos_for(memos: [Memo<Advice?>], planner: Planner, rungs: [Rung]) -> Bool {
+  memos.size == rungs.size and every at, memo in memos {
+    memo.all((demand, advice) => {
+      advice_at(planner, rungs[at], demand) returns _
+        and identical(advice, advice_at(planner, rungs[at], demand))
+    })
   }
 }
 
@@ -103,22 +104,23 @@ pub fn follow(
 
   // It runs all the pumps of its rung, even as it waits, and they deliver the demand safely.
   claim every i, response in result {
-    safety.is_sound(planner.station, demands[i], response.plan)
+    safety.is_sound(planner.station, demands[i], response.advice.plan)
+      and response.advice.is_safe(planner.station, demands[i])
       and if demands[i] == 0.0 {
-        response.plan.running.is_empty()
+        response.advice.plan.running.is_empty()
       } else {
-        response.plan.running == rungs[response.at].band.last.running
+        response.advice.plan.running == rungs[response.at].band.last.running
       }
   }
 
-  // A rung always has the same plan for a demand.
+  // A rung always has the same advice for a demand.
   claim every i, response in result {
-    identical(plan_at(planner, rungs[response.at], demands[i]), some(response.plan))
+    identical(advice_at(planner, rungs[response.at], demands[i]), some(response.advice))
   }
 
-  var responses = List<Response>(), known: Known = Map()
+  var responses = List<Response>(), memos = List.filled(rungs.size, Memo<Advice?>())
   for at, demand in demands {
-    invariant is_up_to_date(known, planner, rungs)
+    invariant are_memos_for(memos, planner, rungs)
     invariant responses.size == at
       and if has_no_gaps(scale, rungs) {
         every i, response in responses {
@@ -126,14 +128,14 @@ pub fn follow(
         }
       }
 
-    responses.push(respond(edit known, planner, scale, rungs, delay, responses.last(), demand))
+    responses.push(respond(edit memos, planner, scale, rungs, delay, responses.last(), demand))
   }
 
   responses
 }
 
 fn respond(
-  edit known: Known,
+  edit memos: List<Memo<Advice?>>,
   planner: Planner,
   scale: Scale,
   rungs: [Rung],
@@ -141,8 +143,8 @@ fn respond(
   before: Response?,
   demand: F64,
 ) -> Response {
-  proved require is_up_to_date(known, planner, rungs)
-  claim is_up_to_date(known, planner, rungs)
+  proved require are_memos_for(memos, planner, rungs)
+  claim are_memos_for(memos, planner, rungs)
   claim if has_no_gaps(scale, rungs) {
     keeps_time(planner, scale, rungs, delay, before, demand, result)
   }
@@ -156,33 +158,33 @@ fn respond(
     waited = if last.wait is some(wait) and wait.side == side { wait.rows } else { 0 }
 
     // It never waits with pumps that can't deliver the demand.
-    if waited < delay and recall(edit known, planner, rungs, from, demand) is some(plan) {
-      return Response { at: from, plan, wait: Wait { side, rows: waited + 1 } }
+    if waited < delay and recall(edit memos, planner, rungs, from, demand) is some(advice) {
+      return Response { at: from, advice, wait: Wait { side, rows: waited + 1 } }
     }
   }
 
-  plan = recall(edit known, planner, rungs, to, demand)
+  advice = recall(edit memos, planner, rungs, to, demand)
     else panic("a rung's pumps meet any demand up to its top")
-  Response { at: to, plan, wait: none }
+  Response { at: to, advice, wait: none }
 }
 
 fn recall(
-  edit known: Known,
+  edit memos: List<Memo<Advice?>>,
   planner: Planner,
   rungs: [Rung],
   at: Int,
   demand: F64,
-) -> Frozen<Plan>? {
+) -> Advice? {
   require 0 <= at < rungs.size
-  proved require is_up_to_date(known, planner, rungs)
-  claim is_up_to_date(known, planner, rungs)
-  claim plan_at(planner, rungs[at], demand) returns _
-    and identical(result, plan_at(planner, rungs[at], demand))
+  proved require are_memos_for(memos, planner, rungs)
+  claim are_memos_for(memos, planner, rungs)
+  claim advice_at(planner, rungs[at], demand) returns _
+    and identical(result, advice_at(planner, rungs[at], demand))
   claim if demand != 0.0 {
     (result is not none) == rungs[at].band.can_meet(planner, demand)
   }
 
-  known.get_or_insert_by((at, demand.bits()), () => plan_at(planner, rungs[at], demand))
+  memos[at].get(demand, () => advice_at(planner, rungs[at], demand))
 }
 
 // Two ticks that are a whole deadband apart lie strictly between the demands.
@@ -277,15 +279,15 @@ fn settle(scale: Scale, rungs: [Rung], start: Int, demand: F64) -> Int {
 }
 
 // It's none if the rung's pumps can't meet the demand.
-fn plan_at(planner: Planner, rung: Rung, demand: F64) -> Frozen<Plan>? {
+fn advice_at(planner: Planner, rung: Rung, demand: F64) -> Advice? {
+  station = planner.station
   if demand != 0.0 {
-    return Frozen.of(try rung.band.try_plan_for(planner, demand))
+    return Advice(station, demand, try rung.band.try_plan_for(planner, demand))
   }
 
-  station = planner.station
   idle = Plan { flow: 0.0, head: station.outlet_head(0.0), running: [], duties: [], power: 0.0 }
   if not safety.is_sound(station, demand, idle) { panic("running no pumps failed its check") }
-  Frozen.of(idle)
+  Advice(station, demand, idle)
 }
 
 // How many times a pump runs in a plan and didn't in the one before. Every pump is off at first.

@@ -28,18 +28,19 @@ test "it passes through as many stages as it has to, and stops in the first that
 }
 
 test "below the first step it's in stage 1, and only a demand of 0 runs no pumps" {
-  expect responses_to([250.0, 0.0, 80.0, 250.0, 0.5]).map(each => (each.at + 1, each.plan.running))
+  expect responses_to([250.0, 0.0, 80.0, 250.0, 0.5])
+      .map(each => (each.at + 1, each.advice.plan.running))
     == [(3, [0, 1, 2]), (1, []), (1, [0]), (3, [0, 1, 2]), (1, [0])]
 }
 
 test "each pump that comes on is a start, and one that stays on isn't" {
-  plans = responses_to([150.0, 80.0, 250.0, 10.0, 0.0, 10.0]).map(each => each.plan)
+  plans = responses_to([150.0, 80.0, 250.0, 10.0, 0.0, 10.0]).map(each => each.advice.plan)
   expect starts(plans) == 2 + 0 + 1 + 0 + 0 + 1
   expect starts([]) == 0
 }
 
 test "a stopped station counts toward the average power" {
-  plans = responses_to([100.0, 0.0]).map(each => each.plan)
+  plans = responses_to([100.0, 0.0]).map(each => each.advice.plan)
   expect average_power(plans) == plans[0].power / 2.0
 }
 
@@ -82,7 +83,7 @@ fn with_headroom(demands: [F64], delay: Size) -> List<Response> {
 test "above its stage, it waits for just the demands that its pumps can meet" {
   responses = with_headroom([10.0, 55.0, 59.99, 60.01], 9)
   expect trail(responses) == "1 1w 1w 2"
-  expect responses[1..].map(each => (each.plan.running, each.plan.flow))
+  expect responses[1..].map(each => (each.advice.plan.running, each.advice.plan.flow))
     == [([0], 55.0), ([0], 59.99), ([1], 60.01)]
 }
 
@@ -136,7 +137,7 @@ test "it turns back only after more than the deadband" (drawn: DrawnStation, par
   for delay in [0, 1 + rng.below(3)] {
     var at = 0, direction = 0, changed_at = 0
     for i, response in follow(planner, scale, rungs, demands, delay) {
-      expect response.plan.flow >= demands[i]
+      expect response.advice.plan.flow >= demands[i]
       move = (response.at - at).sign()
       if move == 0 { continue }
       if move == -direction { expect (halves[i] - changed_at) * move > 2 * deadband }

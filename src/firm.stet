@@ -75,31 +75,26 @@ pub fn cover(planner: Planner, scale: Scale, top_tick: Int, demands: [F64]) -> C
     }
   }
 
-  flows = repeats.distinct(demands, demand => demand.bits())
-  are_firm = flows.firsts.map(flow => all_meet(outages, planner, flow))
-  Cover {
-    last_tick,
-    worst_loss: outages[worst].lost,
-    verdicts: List.filled_by(demands.size, i => Verdict {
-      demand: demands[i],
-      is_firm: are_firm[flows.places[i]],
-    }),
-  }
+  verdicts =
+    repeats.map(demands, demand => Verdict { demand, is_firm: all_meet(outages, planner, demand) })
+  Cover { last_tick, worst_loss: outages[worst].lost, verdicts }
+}
+
+// There's an outage for every loss, and for nothing else.
+spec fn are_complete(outages: [Outage], planner: Planner) -> Bool {
+  (every outage in outages {
+    losses.is_loss(planner.station, outage.lost)
+      and is_reached(outage.capacity, outage.lost, planner)
+  })
+    and every lost: List<Int> {
+      if losses.is_loss(planner.station, lost) {
+        any outage in outages { outage.lost == lost }
+      }
+    }
 }
 
 fn all_meet(outages: [Outage], planner: Planner, flow: F64) -> Bool {
-  proved require every outage in outages {
-    losses.is_loss(planner.station, outage.lost)
-      and is_reached(outage.capacity, outage.lost, planner)
-  }
-
-  proved require every lost: List<Int> {
-    if losses.is_loss(planner.station, lost) {
-      any outage in outages { outage.lost == lost }
-    }
-  }
-
-  claim result == is_firm(planner, flow)
+  claim if are_complete(outages, planner) { result == is_firm(planner, flow) }
 
   outages.all(outage => outage.meets(planner, flow))
 }
@@ -131,8 +126,7 @@ fn survives(candidate: Candidate, lost: [Int]) -> Bool {
 // A flow above the capacity that was found may still have a plan, if only by rounding. It's tried
 // just as a demand is, or losing an idle twin could seem to leave a met demand short.
 fn Outage.meets(self, planner: Planner, flow: F64) -> Bool {
-  proved require is_reached(@capacity, @lost, planner)
-  claim result == is_met_without(@lost, planner, flow)
+  claim if is_reached(@capacity, @lost, planner) { result == is_met_without(@lost, planner, flow) }
 
   0.0 < flow <= @capacity or planner.candidates.any(each => {
     survives(each, @lost) and each.cheapest(planner.station, flow) is not none

@@ -36,8 +36,7 @@ pub fn Planner.knowing(self, demands: [F64]) -> Planner {
   }
 
   reach = @capacity()
-  beyond =
-    repeats.distinct(demands.filter(demand => demand > reach), demand => demand.bits()).firsts
+  beyond = repeats.distinct(demands.filter(demand => demand > reach), repeats.key).firsts
   planner = Planner {
     station: @station,
     candidates: @candidates.map(each => each.with_stops_at(@station, beyond)),

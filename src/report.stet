@@ -98,7 +98,7 @@ fn demand_table(solution: Solution) -> Text {
     heading,
     alignments,
     solution.answers,
-    answer => answer.demand.bits(),
+    answer => repeats.key(answer.demand),
     answer => {
       if answer.advice is some(advice) { plan_rows(solution, answer.demand, advice) } else { [] }
     },
@@ -159,7 +159,7 @@ fn control_sections(solution: Solution, control: Control) -> Text {
   if control.passed_over > 0 { text += passed_over_line(solution, control) }
   text += comparison_lines(solution, control.rows)
   if control.delay > 0 {
-    waited = control.rows.count(row => row.has_waited)
+    waited = control.rows.count(row => row.response.wait is not none)
     text += "Rows that waited: {waited}, with a delay of {control.delay}\n"
   }
 
@@ -181,13 +181,13 @@ fn control_table(solution: Solution, followed: [ControlRow]) -> Text {
     heading,
     alignments,
     followed,
-    row => (row.stage_at, row.demand.bits()),
+    row => (row.response.at, repeats.key(row.demand)),
     row => {
-      Advice { plan, set } = row.advice
+      Advice { plan, set } = row.response.advice
       [
         [
           "{row.demand}",
-          "{row.stage_at + 1}",
+          "{row.response.at + 1}",
           flow_text(solution, plan.flow, row.demand),
           power_text(solution, plan.power),
           if plan.running.is_empty() { "(none)" } else { speed_spans(solution, set, set) },
@@ -198,7 +198,7 @@ fn control_table(solution: Solution, followed: [ControlRow]) -> Text {
 }
 
 fn comparison_lines(solution: Solution, rows: [ControlRow]) -> Text {
-  followed = rows.map(row => row.advice.plan)
+  followed = rows.map(row => row.response.advice.plan)
   cheapest = rows.map(row => row.cheapest)
   starts = "{controller.starts(followed)}, against {controller.starts(cheapest)}"
   power = power_text(solution, controller.average_power(followed))

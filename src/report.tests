@@ -445,14 +445,14 @@ fn printed_figures(solution: Solution) -> List<(Text, F64)> {
   }
 
   for i, words in rows_of(controlled.cut_text("following").1 else "") {
-    plan = control.rows[i].advice.plan
+    plan = control.rows[i].response.advice.plan
     found += [(words[2], plan.flow), (words[3], plan.power)]
   }
 
   words = (controlled.cut_text("Average power:").1 else return found).words().list()
   count = F64(control.rows.size)
   found + [
-    (words[0], control.rows.sum(row => F64(row.advice.plan.power)) / count),
+    (words[0], control.rows.sum(row => F64(row.response.advice.plan.power)) / count),
     (words[3], control.rows.sum(row => F64(row.cheapest.power)) / count),
   ]
 }

@@ -17,13 +17,7 @@ spec fn Answer.is_safe(self, station: Station) -> Bool {
 }
 
 // What the controller does for a demand, and the plan that it's compared with.
-pub data ControlRow {
-  demand: F64,
-  stage_at: Int,
-  has_waited: Bool,
-  advice: Advice,
-  cheapest: Frozen<Plan>,
-}
+pub data ControlRow { demand: F64, response: Response, cheapest: Frozen<Plan> }
 
 // What a deadband adds to the report.
 pub data Control {
@@ -36,7 +30,7 @@ pub data Control {
 
 spec fn Control.is_safe(self, station: Station, scale: Scale) -> Bool {
   (every stage in @stages { stage.is_safe(station, scale) })
-    and every row in @rows { row.advice.is_safe(station, row.demand) }
+    and every row in @rows { row.response.advice.is_safe(station, row.demand) }
 }
 
 pub type Solution {
@@ -138,10 +132,7 @@ fn control_for(
       and (every i, stage in control.stages { stage.is_for(sequenced[i].stage(planner, scale)) })
       and control.rows.size == flows.size
       and every i, row in control.rows {
-        identical(row.demand, flows[i])
-          and row.stage_at == settled[i].at
-          and row.has_waited == (settled[i].wait is not none)
-          and identical(row.advice.plan, settled[i].plan)
+        identical(row.demand, flows[i]) and identical(row.response, settled[i])
       }
   }
 
@@ -150,31 +141,19 @@ fn control_for(
   rungs = sequence.rungs(planner, scale, stages, deadband_ticks)
   followed = answers.filter(answer => answer.demand <= scale.flow(top.last_tick))
   responses = controller.follow(planner, scale, rungs, followed.map(answer => answer.demand), delay)
-  advice = repeats.map(
-    List.filled_by(followed.size, i => i),
-    i => (responses[i].at, followed[i].demand.bits()),
-    i => Advice(planner.station, followed[i].demand, responses[i].plan),
-  )
-
   Control {
     deadband_ticks,
     delay,
     stages: rungs.map(rung => StageAdvice(planner.station, scale, rung.stage(planner, scale))),
-    rows: List.filled_by(followed.size, i => control_row(followed[i], responses[i], advice[i])),
+    rows: List.filled_by(followed.size, i => control_row(followed[i], responses[i])),
     passed_over: answers.size - followed.size,
   }
 }
 
-fn control_row(answer: Answer, response: Response, advice: Advice) -> ControlRow {
-  ControlRow {
-    demand: answer.demand,
-    stage_at: response.at,
-    has_waited: response.wait is not none,
-    advice,
-
-    // If the search missed a flow between two steps, the controller's is the only plan for it.
-    cheapest: answer.advice?.plan else response.plan,
-  }
+fn control_row(answer: Answer, response: Response) -> ControlRow {
+  // If the search missed a flow between two steps, the controller's is the only plan for it.
+  cheapest = answer.advice?.plan else response.advice.plan
+  ControlRow { demand: answer.demand, response, cheapest }
 }
 
 // The planner has already tried the demands that are above its capacity, so those are skipped.
@@ -190,7 +169,7 @@ fn answers_for(planner: Planner, demands: [F64]) -> List<Answer> {
 
   claim every answer in result { answer.is_safe(planner.station) }
 
-  repeats.map(demands, demand => demand.bits(), demand => answer_for(planner, demand))
+  repeats.map(demands, demand => answer_for(planner, demand))
 }
 
 fn answer_for(planner: Planner, demand: F64) -> Answer {

@@ -7,5 +7,5 @@ test "a demand within the table that the search missed is compared with the cont
   control = control_for(planner, scale, staging.stages(planner, scale), [missed], 5.0, 0)
     else panic("there are stages")
   [row] = control.rows else panic("it's under the top flow")
-  expect row.advice.plan.flow == 50.5 and row.cheapest == row.advice.plan
+  expect row.response.advice.plan.flow == 50.5 and row.cheapest == row.response.advice.plan
 }
