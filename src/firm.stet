@@ -2,10 +2,9 @@
 //
 // A loss leaves just as many pumps as may run with the standby pumps off. So any combination of
 // them is already one of the planner's candidates, and none has to be searched again.
-import ./candidate { Candidate }
 import ./losses
 import ./plan { Plan }
-import ./planner { Planner }
+import ./planner { Outage, Planner, is_met_without }
 import ./repeats
 import ./safety
 import ./staging { Scale }
@@ -17,13 +16,6 @@ pub data Cover {
   last_tick: Int,         // The table's highest that's firm, or 0.
   worst_loss: List<Int>,  // The first of those that leave the fewest ticks.
   verdicts: List<Verdict>,
-}
-
-// Some combination that has none of the lost pumps has a plan for the flow.
-spec fn is_met_without(lost: [Int], planner: Planner, flow: F64) -> Bool {
-  any each in planner.candidates {
-    (every at in each.running { not lost.has(at) }) and each.has_plan(planner.station, flow)
-  }
 }
 
 pub spec fn is_firm(planner: Planner, flow: F64) -> Bool {
@@ -68,7 +60,7 @@ pub fn cover(planner: Planner, scale: Scale, top_tick: Int, demands: [F64]) -> C
       every tick in 1..=last_tick { is_met_without(done.lost, planner, scale.flow(tick)) }
     }
 
-    ticks = outage.ticks_left(planner, scale, last_tick)
+    ticks = ticks_left(outage, planner, scale, last_tick)
     if ticks < last_tick {
       last_tick = ticks
       worst = at
@@ -83,8 +75,7 @@ pub fn cover(planner: Planner, scale: Scale, top_tick: Int, demands: [F64]) -> C
 // There's an outage for every loss, and for nothing else.
 spec fn are_complete(outages: [Outage], planner: Planner) -> Bool {
   (every outage in outages {
-    losses.is_loss(planner.station, outage.lost)
-      and is_reached(outage.capacity, outage.lost, planner)
+    losses.is_loss(planner.station, outage.lost) and outage.is_for(planner)
   })
     and every lost: List<Int> {
       if losses.is_loss(planner.station, lost) {
@@ -99,48 +90,16 @@ fn all_meet(outages: [Outage], planner: Planner, flow: F64) -> Bool {
   outages.all(outage => outage.meets(planner, flow))
 }
 
-// The station after a loss, and the most that it then delivers.
-type Outage { lost: List<Int>, capacity: F64 }
-
-// A combination that's left has that capacity, unless it's 0.
-spec fn is_reached(capacity: F64, lost: [Int], planner: Planner) -> Bool {
-  capacity == 0.0
-    or any each in planner.candidates { survives(each, lost) and each.capacity() == capacity }
-}
-
-fn Outage.new(planner: Planner, lost: [Int]) -> Outage {
-  claim result.lost == lost and is_reached(result.capacity, result.lost, planner)
-
-  var capacity = 0.0
-  for each in planner.candidates {
-    if survives(each, lost) and each.capacity() > capacity { capacity = each.capacity() }
+// How many of the table's ticks are still met, counting no further than `most`.
+fn ticks_left(outage: Outage, planner: Planner, scale: Scale, most: Int) -> Int {
+  proved require most >= 0, outage.is_for(planner)
+  claim 0 <= result <= most
+  claim every tick in 1..=result { is_met_without(outage.lost, planner, scale.flow(tick)) }
+  claim if result < most {
+    not is_met_without(outage.lost, planner, scale.flow(result + 1))
   }
 
-  Outage { lost, capacity }
-}
-
-fn survives(candidate: Candidate, lost: [Int]) -> Bool {
-  not candidate.running.any(at => lost.has(at))
-}
-
-// A flow above the capacity that was found may still have a plan, if only by rounding. It's tried
-// just as a demand is, or losing an idle twin could seem to leave a met demand short.
-fn Outage.meets(self, planner: Planner, flow: F64) -> Bool {
-  claim if is_reached(@capacity, @lost, planner) { result == is_met_without(@lost, planner, flow) }
-
-  0.0 < flow <= @capacity or planner.candidates.any(each => {
-    survives(each, @lost) and each.cheapest(planner.station, flow) is not none
-  })
-}
-
-// How many of the table's ticks are still met, counting no further than `most`.
-fn Outage.ticks_left(self, planner: Planner, scale: Scale, most: Int) -> Int {
-  proved require most >= 0, is_reached(@capacity, @lost, planner)
-  claim 0 <= result <= most
-  claim every tick in 1..=result { is_met_without(@lost, planner, scale.flow(tick)) }
-  claim if result < most { not is_met_without(@lost, planner, scale.flow(result + 1)) }
-
   var ticks = 0
-  while ticks < most and @meets(planner, scale.flow(ticks + 1)) { ticks += 1 }
+  while ticks < most and outage.meets(planner, scale.flow(ticks + 1)) { ticks += 1 }
   ticks
 }

@@ -1,9 +1,10 @@
 // Answers a demand, by trying every combination that the operator allows.
+part capacity
+
 import ./candidate { Candidate }
 import ./choice
 import ./combinations
 import ./plan { Plan, power_of }
-import ./repeats
 import ./safety
 import ./station { Station }
 
@@ -25,46 +26,6 @@ pub fn Planner.new(station: Station) -> Planner {
     station,
     candidates: combinations.all(station).map(running => Candidate(station, running)),
   }
-}
-
-// A demand may land in a range of flows that's too narrow for the search. This keeps its plans, so
-// that they serve the smaller flows too.
-pub fn Planner.knowing(self, demands: [F64]) -> Planner {
-  claim identical(result.station, @station)
-  claim every demand in demands {
-    if demand > 0.0 and result.best(demand) is not none { demand <= result.capacity() }
-  }
-
-  reach = @capacity()
-  beyond = repeats.distinct(demands.filter(demand => demand > reach), repeats.key).firsts
-  planner = Planner {
-    station: @station,
-    candidates: @candidates.map(each => each.with_stops_at(@station, beyond)),
-  }
-
-  prove if reach > 0.0 {
-    any each in planner.candidates { reach <= each.capacity() }
-  }
-
-  prove every demand in demands {
-    if demand > reach { beyond.has(demand) }
-  }
-
-  prove every demand in beyond {
-    every each in planner.candidates {
-      if each.cheapest(@station, demand) is not none { demand <= each.capacity() }
-    }
-  }
-
-  planner
-}
-
-// The most that the station delivers with its standby pumps off.
-pub fn Planner.capacity(self) -> F64 {
-  claim every each in @candidates { each.capacity() <= result }
-  claim result == 0.0 or any each in @candidates { each.capacity() == result }
-
-  @candidates.map(each => each.capacity()).max() else 0.0
 }
 
 // The plan that delivers at least `demand` with the least power, or none if it can't be met.

@@ -54,7 +54,7 @@ pub fn Solution.new(
   deadband: F64? = none,
   delay: Size = 0,
 ) -> Solution {
-  spec fresh_planner = Planner(station).knowing(demands)
+  spec fresh_planner = Planner(station).raised_to_meet(demands)
   claim identical(result.station, station)
 
   // It has the planner's stages, and its answer for each demand, in order.
@@ -96,7 +96,7 @@ pub fn Solution.new(
     control_for(fresh_planner, result.scale, table, result.answers, deadband, delay),
   )
 
-  planner = Planner(station).knowing(demands)
+  planner = Planner(station).raised_to_meet(demands)
   scale = Scale(planner.capacity(), table_digits)
   cheapest = staging.stages(planner, scale)
   stages = cheapest.map(stage => StageAdvice(station, scale, stage))
@@ -156,12 +156,8 @@ fn control_row(answer: Answer, response: Response) -> ControlRow {
   ControlRow { demand: answer.demand, response, cheapest }
 }
 
-// The planner has already tried the demands that are above its capacity, so those are skipped.
 fn answers_for(planner: Planner, demands: [F64]) -> List<Answer> {
-  proved require every demand in demands {
-    if demand > 0.0 and planner.best(demand) is not none { demand <= planner.capacity() }
-  }
-
+  proved require every demand in demands { planner.is_raised_for(demand) }
   claim result.size == demands.size and every i, answer in result {
     identical(answer.demand, demands[i])
       and identical(answer.advice?.plan, planner.best(demands[i]))
@@ -173,8 +169,7 @@ fn answers_for(planner: Planner, demands: [F64]) -> List<Answer> {
 }
 
 fn answer_for(planner: Planner, demand: F64) -> Answer {
-  if demand > 0.0 and demand > planner.capacity() { return Answer { demand, advice: none } }
-  plan = planner.best(demand) else return Answer { demand, advice: none }
+  plan = planner.best_once_raised(demand) else return Answer { demand, advice: none }
   Answer { demand, advice: Advice(planner.station, demand, plan) }
 }
 
