@@ -25,25 +25,25 @@ pub spec fn Advice.is_safe(self, station: Station, demand: F64) -> Bool {
 }
 
 // A stage, with the advice for its two ends.
-pub data StageAdvice { first_tick: Int, last_tick: Int, first: Advice, last: Advice }
+pub data StageAdvice { first_step: Int, last_step: Int, first: Advice, last: Advice }
 
 pub fn StageAdvice.new(station: Station, scale: Scale, stage: Stage) -> StageAdvice {
   StageAdvice {
-    first_tick: stage.first_tick,
-    last_tick: stage.last_tick,
-    first: Advice(station, scale.flow(stage.first_tick), stage.first),
-    last: Advice(station, scale.flow(stage.last_tick), stage.last),
+    first_step: stage.first_step,
+    last_step: stage.last_step,
+    first: Advice(station, scale.flow(stage.first_step), stage.first),
+    last: Advice(station, scale.flow(stage.last_step), stage.last),
   }
 }
 
 pub spec fn StageAdvice.is_for(self, stage: Stage) -> Bool {
-  @first_tick == stage.first_tick
-    and @last_tick == stage.last_tick
+  @first_step == stage.first_step
+    and @last_step == stage.last_step
     and identical(@first.plan, stage.first)
     and identical(@last.plan, stage.last)
 }
 
 pub spec fn StageAdvice.is_safe(self, station: Station, scale: Scale) -> Bool {
-  @first.is_safe(station, scale.flow(@first_tick))
-    and @last.is_safe(station, scale.flow(@last_tick))
+  @first.is_safe(station, scale.flow(@first_step))
+    and @last.is_safe(station, scale.flow(@last_step))
 }

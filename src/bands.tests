@@ -4,26 +4,26 @@ import ./pump { Pump }
 import ./samples { DrawnStation, adjustable_pump, fixed_pump, level_station }
 import ./staging
 
-// A stage's last tick, and its pumps.
+// A stage's last step, and its pumps.
 type Outline = List<(Int, List<Int>)>
 
-// Drops from a made-up table, whose ticks are whole m³/h.
+// Drops from a made-up table, whose steps are whole m³/h.
 fn after_dropping(pumps: [Pump], stages: Outline, deadband: Int) -> Outline {
   planner = Planner(level_station(pumps))
   scale = Scale(100.0, 3)
   var made = List<Stage>()
-  for (last_tick, running) in stages {
+  for (last_step, running) in stages {
     candidate = planner.candidates.first_where(each => each.running == running)
-    last = candidate?.cheapest(planner.station, scale.flow(last_tick)) else panic("it can be met")
+    last = candidate?.cheapest(planner.station, scale.flow(last_step)) else panic("it can be met")
     made.push(Stage {
-      first_tick: (made.last()?.last_tick else 0) + 1,
-      last_tick,
+      first_step: (made.last()?.last_step else 0) + 1,
+      last_step,
       first: last,
       last,
     })
   }
 
-  without_narrow(planner, scale, made, deadband).map(band => (band.last_tick, band.last.running))
+  without_narrow(planner, scale, made, deadband).map(band => (band.last_step, band.last.running))
 }
 
 // These tie at every flow from 20 to 100 m³/h.
@@ -94,7 +94,7 @@ test "the stages that are left are the model's" (drawn: DrawnStation, part: u8) 
   scale = Scale(planner.capacity(), 2)
   stages = staging.stages(planner, scale)
   deadband = 1 + Int(part) % 16
-  expect without_narrow(planner, scale, stages, deadband).map(it => (it.last_tick, it.last.running))
+  expect without_narrow(planner, scale, stages, deadband).map(it => (it.last_step, it.last.running))
     == controller_model.without_narrow(planner, scale, stages, deadband)
       .map(it => (it.up_to, it.running))
 }

@@ -9,17 +9,19 @@ import ./safety
 import ./search
 import ./station { Station }
 
-// How many steps a range of flows is scanned in, for its limits and then for dips in power.
-const scan_steps = 32
+// How many intervals a range of flows is scanned in, for its limits and then for dips in power.
+const scan_intervals = 32
 
 // The most that a scan for dips spans, as a factor. A wider one would stride over its low flows.
 const widest_scan = 8.0
 
-// How far a pump may move in a step of that scan, in gaps between the points of its efficiency.
+// How far a pump may move in an interval of that scan, in gaps between the points of its
+// efficiency.
 const longest_move = 0.2
 
-// A step that's this fraction of the flow is fine enough, even if the best share jumps within it.
-const finest_step = 1e-3
+// An interval that's this fraction of the flow is fine enough, even if the best share jumps within
+// it.
+const finest_interval = 1e-3
 
 pub type Candidate {
   pub readonly running: List<Int>,
@@ -125,7 +127,7 @@ fn checked_plan(station: Station, running: [Int], flow: F64) -> Plan? {
 // fixed speeds, two of them close in on the one point where the pumps and the main agree.
 fn limit_flows(station: Station, running: [Int]) -> List<F64> {
   span = flows_with_a_shared_head(station, running) else return []
-  steps = search.evenly_spaced(span.low, span.high, scan_steps)
+  grid = search.evenly_spaced(span.low, span.high, scan_intervals)
   probes = (bends(station, running, span) + [span.low, span.high]).sorted_by(flow => flow)
 
   // On a main that steepens, a pump at an end of its curves takes a growing share of the flow as
@@ -138,11 +140,11 @@ fn limit_flows(station: Station, running: [Int]) -> List<F64> {
     reaches(station, running, flow).map(ranges => ranges.map(range => range.high / flow))
   })
 
-  slow_enough = search.changes((steps + low_probes).sorted(), flow => {
+  slow_enough = search.changes((grid + low_probes).sorted(), flow => {
     reaches(station, running, flow) is some(ranges) and ranges.sum(range => range.low) <= flow
   })
 
-  fast_enough = search.changes((steps + high_probes).sorted(), flow => {
+  fast_enough = search.changes((grid + high_probes).sorted(), flow => {
     reaches(station, running, flow) is some(ranges) and ranges.sum(range => range.high) >= flow
   })
 
@@ -199,11 +201,11 @@ fn reaches(station: Station, running: [Int], flow: F64) -> List<Range>? {
 
 // The flows from `low` to `high` that take less power than those on either side.
 fn dips(station: Station, running: [Int], low: F64, high: F64) -> List<F64> {
-  steps = steps_for_dips(station, running, low, high)
-  coarse = search.evenly_spaced(low, high, steps).map(flow => trial(station, running, flow))
+  intervals = intervals_for_dips(station, running, low, high)
+  coarse = search.evenly_spaced(low, high, intervals).map(flow => trial(station, running, flow))
   var trials: List<Trial> = [coarse[0]]
   for i in 1..coarse.size {
-    add_step(edit trials, station, running, coarse[i - 1], coarse[i])
+    add_interval(edit trials, station, running, coarse[i - 1], coarse[i])
   }
 
   var found = List<F64>()
@@ -221,11 +223,12 @@ fn dips(station: Station, running: [Int], low: F64, high: F64) -> List<F64> {
 }
 
 // A share that puts the pumps on narrow peaks of efficiency is the best only briefly, and leaves no
-// sign in the plans on either side. So there are enough steps for two in any climb to such a peak.
-fn steps_for_dips(station: Station, running: [Int], low: F64, high: F64) -> Size {
-  climb = running.map(at => station.pumps[at].narrowest_climb()).min() else return scan_steps
-  steps = (high - low) / max(climb / 2.0, finest_step * high)
-  max(steps.ceil().to_int() else panic("running pumps have a flow"), scan_steps)
+// sign in the plans on either side. So there are enough intervals for two in any climb to such a
+// peak.
+fn intervals_for_dips(station: Station, running: [Int], low: F64, high: F64) -> Size {
+  climb = running.map(at => station.pumps[at].narrowest_climb()).min() else return scan_intervals
+  intervals = (high - low) / max(climb / 2.0, finest_interval * high)
+  max(intervals.ceil().to_int() else panic("running pumps have a flow"), scan_intervals)
 }
 
 // The power for a flow, and each pump's position on its efficiency curve, if there's a plan.
@@ -243,18 +246,18 @@ fn trial(station: Station, running: [Int], flow: F64) -> Trial {
 }
 
 // Adds the trials after `from`, as far as `to`. Any point of an efficiency curve may make a dip, so
-// a step is halved until no pump strides along its curve.
-fn add_step(
+// an interval is halved until no pump strides along its curve.
+fn add_interval(
   edit trials: List<Trial>,
   station: Station,
   running: [Int],
   from: Trial,
   take to: Trial,
 ) {
-  if is_stride(from, to) and to.flow - from.flow > finest_step * to.flow {
+  if is_stride(from, to) and to.flow - from.flow > finest_interval * to.flow {
     middle = trial(station, running, (from.flow + to.flow) / 2.0)
-    add_step(edit trials, station, running, from, middle)
-    add_step(edit trials, station, running, middle, to)
+    add_interval(edit trials, station, running, from, middle)
+    add_interval(edit trials, station, running, middle, to)
   } else {
     trials.push(to)
   }

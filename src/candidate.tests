@@ -44,7 +44,7 @@ test "a pump delivers more than the demand when that takes less power" {
   }
 }
 
-// A fuzzer found this. The pump can run only within the first step of the scan, and not at its
+// A fuzzer found this. The pump can run only within the first interval of the scan, and not at its
 // start.
 test "a window that the friction curve opens is found, however wide the pump's curve" {
   pump = Pump {
@@ -64,7 +64,7 @@ test "a window that the friction curve opens is found, however wide the pump's c
 }
 
 // A fuzzer found this. Below the window the pump can't go slowly enough, and above it the pump is
-// pushed off the start of its curve. The window is narrower than a step of the scan.
+// pushed off the start of its curve. The window is narrower than an interval of the scan.
 test "a window at the corner between two of a pump's limits is found" {
   pump = Pump {
     ..adjustable_pump("A"),
@@ -113,7 +113,7 @@ test "a dip in power is found at the low end of a very wide range" {
   }
 }
 
-// One reading is a little high, and the dip that it makes is narrower than a step of the scan.
+// One reading is a little high, and the dip that it makes is narrower than an interval of the scan.
 test "a dip in power between close readings is found" {
   efficiency = Curve.through([
     (20.0, 60.0),
@@ -131,8 +131,8 @@ test "a dip in power between close readings is found" {
 fn expect_more_is_never_cheaper(station: Station, running: [Int]) {
   candidate = Candidate(station, running)
   var least = F64.infinity()
-  for step in reverse 1..=400 {
-    power = power_of(candidate.cheapest(station, candidate.capacity() * (F64(step) / 400.0)))
+  for part in reverse 1..=400 {
+    power = power_of(candidate.cheapest(station, candidate.capacity() * (F64(part) / 400.0)))
     expect power <= least * 1.0005
     least = min(least, power)
   }

@@ -33,22 +33,22 @@ spec fn rung_before(responses: [Response], i: Int) -> Int { responses.get(i - 1)
 spec fn had_to_move(scale: Scale, rungs: [Rung], from: Int, to: Int, demand: F64) -> Bool {
   0 <= from < rungs.size
     and 0 <= to < rungs.size
-    and (every at in from..to { demand > scale.flow(rungs[at].band.last_tick) })
-    and every at in to + 1..=from { demand < scale.flow(rungs[at].first_tick) }
+    and (every at in from..to { demand > scale.flow(rungs[at].band.last_step) })
+    and every at in to + 1..=from { demand < scale.flow(rungs[at].first_step) }
 }
 
 // The side of rung `at` that the demand is outside on, if any. Nothing is below the first rung.
 spec fn side_of(scale: Scale, rungs: [Rung], at: Int, demand: F64) -> Side? {
   rung = try rungs.get(at)
-  if demand > scale.flow(rung.band.last_tick) { return :above }
-  if at > 0 and demand < scale.flow(rung.first_tick) { :below } else { none }
+  if demand > scale.flow(rung.band.last_step) { return :above }
+  if at > 0 and demand < scale.flow(rung.first_step) { :below } else { none }
 }
 
-// The rungs overlap in ticks, so this holds of their flows too. But the prover can't follow the
+// The rungs overlap in steps, so this holds of their flows too. But the prover can't follow the
 // power of ten between the two, so the claims that need it say so.
 spec fn has_no_gaps(scale: Scale, rungs: [Rung]) -> Bool {
   every i in 1..rungs.size {
-    scale.flow(rungs[i].first_tick) <= scale.flow(rungs[i - 1].band.last_tick)
+    scale.flow(rungs[i].first_step) <= scale.flow(rungs[i - 1].band.last_step)
   }
 }
 
@@ -187,10 +187,10 @@ fn recall(
   memos[at].get(demand, () => advice_at(planner, rungs[at], demand))
 }
 
-// Two ticks that are a whole deadband apart lie strictly between the demands.
+// Two steps that are a whole deadband apart lie strictly between the demands.
 spec fn is_past_deadband(scale: Scale, deadband: Int, low: F64, high: F64) -> Bool {
-  any tick in deadband..=Int.max_value() {
-    low < scale.flow(tick - deadband) and scale.flow(tick) < high
+  any step in deadband..=Int.max_value() {
+    low < scale.flow(step - deadband) and scale.flow(step) < high
   }
 }
 
@@ -207,7 +207,7 @@ pub proof fn never_hunts(
   j: Int,
 ) {
   require sequence.overlap_by(rungs, deadband), deadband > 0
-  require every rung in rungs { rung.first_tick >= 1 and rung.band.is_met(planner, scale) }
+  require every rung in rungs { rung.first_step >= 1 and rung.band.is_met(planner, scale) }
   require 0 <= i < j < demands.size
 
   spec responses = follow(planner, scale, rungs, demands, delay)
@@ -273,8 +273,8 @@ fn settle(scale: Scale, rungs: [Rung], start: Int, demand: F64) -> Int {
   claim if has_no_gaps(scale, rungs) { side_of(scale, rungs, result, demand) is none }
 
   var at = start
-  while demand > scale.flow(rungs[at].band.last_tick) { at += 1 }
-  while at > 0 and demand < scale.flow(rungs[at].first_tick) { at -= 1 }
+  while demand > scale.flow(rungs[at].band.last_step) { at += 1 }
+  while at > 0 and demand < scale.flow(rungs[at].first_step) { at -= 1 }
   at
 }
 

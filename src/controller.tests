@@ -97,16 +97,16 @@ test "it follows the demands as the model does" (drawn: DrawnStation, part: u8, 
   planner = Planner(drawn.station())
   scale = Scale(planner.capacity(), 2)
   stages = staging.stages(planner, scale)
-  top = stages.last()?.last_tick else return
+  top = stages.last()?.last_step else return
   deadband = 1 + Int(part) % 8
   rungs = sequence.rungs(planner, scale, stages, deadband)
   runs = controller_model.sequence(planner, scale, stages, deadband)
 
   // The demand often stays as it was, and is sometimes 0.
-  var rng = random.new(u64(seed)), demands = List<F64>(), tick = rng.below(top + 1)
+  var rng = random.new(u64(seed)), demands = List<F64>(), step = rng.below(top + 1)
   for _ in 0..60 {
-    if rng.below(2) == 0 { tick = rng.below(top + 1) }
-    demands.push(if rng.below(20) == 0 { 0.0 } else { scale.flow(tick) })
+    if rng.below(2) == 0 { step = rng.below(top + 1) }
+    demands.push(if rng.below(20) == 0 { 0.0 } else { scale.flow(step) })
   }
 
   for delay in 0..4 {
@@ -121,10 +121,10 @@ test "it turns back only after more than the deadband" (drawn: DrawnStation, par
   planner = Planner(drawn.station())
   scale = Scale(planner.capacity(), 2)
   stages = staging.stages(planner, scale)
-  top = stages.last()?.last_tick else return
+  top = stages.last()?.last_step else return
   deadband = 1 + Int(part) % 16
 
-  // The demand wanders in half ticks, with an occasional leap.
+  // The demand wanders in half steps, with an occasional leap.
   var rng = random.new(u64(seed)), halves = List<Int>(), half = 0
   for _ in 0..100 {
     stride = if rng.below(8) == 0 { 2 * top } else { 2 * deadband + 1 }

@@ -4,7 +4,7 @@ import ./plan { Plan }
 import ./planner { Planner }
 import ./staging { Scale, Stage }
 
-// A stage, in ticks.
+// A stage, in steps.
 pub data Run { from: Int, up_to: Int, running: List<Int> }
 
 fn plan_for(planner: Planner, running: [Int], flow: F64) -> Plan? {
@@ -19,7 +19,7 @@ fn wins(planner: Planner, running: [Int], rival: [Int], flow: F64) -> Bool {
   (running.size, running.reversed()) < (rival.size, rival.reversed())
 }
 
-// `owners` has the pumps for each tick, starting with the first.
+// `owners` has the pumps for each step, starting with the first.
 fn runs_of(owners: [List<Int>]) -> List<Run> {
   var runs = List<Run>()
   for i, running in owners {
@@ -35,14 +35,14 @@ fn runs_of(owners: [List<Int>]) -> List<Run> {
 
 fn can_drop(planner: Planner, scale: Scale, runs: [Run], at: Int) -> Bool {
   if runs.size == 1 { return false }
-  at < runs.size - 1 or every tick in runs[at].from..=runs[at].up_to {
-    plan_for(planner, runs[at - 1].running, scale.flow(tick)) is not none
+  at < runs.size - 1 or every step in runs[at].from..=runs[at].up_to {
+    plan_for(planner, runs[at - 1].running, scale.flow(step)) is not none
   }
 }
 
 pub fn without_narrow(planner: Planner, scale: Scale, stages: [Stage], deadband: Int) -> List<Run> {
   var owners = List<List<Int>>()
-  for stage in stages { owners.grow_to(stage.last_tick, stage.first.running) }
+  for stage in stages { owners.grow_to(stage.last_step, stage.first.running) }
 
   loop {
     runs = runs_of(owners)
@@ -53,12 +53,12 @@ pub fn without_narrow(planner: Planner, scale: Scale, stages: [Stage], deadband:
       else return runs
 
     var goes_below = at > 0
-    for tick in runs[at].from..=runs[at].up_to {
+    for step in runs[at].from..=runs[at].up_to {
       if goes_below and at < runs.size - 1 and runs[at - 1].running != runs[at + 1].running {
-        goes_below = wins(planner, runs[at - 1].running, runs[at + 1].running, scale.flow(tick))
+        goes_below = wins(planner, runs[at - 1].running, runs[at + 1].running, scale.flow(step))
       }
 
-      owners[tick - 1] = runs[if goes_below { at - 1 } else { at + 1 }].running
+      owners[step - 1] = runs[if goes_below { at - 1 } else { at + 1 }].running
     }
   }
 }

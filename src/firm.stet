@@ -13,8 +13,8 @@ pub data Verdict { demand: F64, is_firm: Bool }
 
 // How far the standby covers.
 pub data Cover {
-  last_tick: Int,         // The table's highest that's firm, or 0.
-  worst_loss: List<Int>,  // The first of those that leave the fewest ticks.
+  last_step: Int,         // The table's highest that's firm, or 0.
+  worst_loss: List<Int>,  // The first of those that leave the fewest steps.
   verdicts: List<Verdict>,
 }
 
@@ -37,16 +37,16 @@ pub proof fn a_firm_flow_is_delivered(planner: Planner, flow: F64, lost: [Int]) 
   losses.part_of_a_loss(planner.station, lost)
 }
 
-// The table ends at `top_tick`.
-pub fn cover(planner: Planner, scale: Scale, top_tick: Int, demands: [F64]) -> Cover {
-  require top_tick >= 0
+// The table ends at `top_step`.
+pub fn cover(planner: Planner, scale: Scale, top_step: Int, demands: [F64]) -> Cover {
+  require top_step >= 0
 
-  // Every tick is firm up to the last. The worst loss can't meet the next, if the table has one.
-  claim 0 <= result.last_tick <= top_tick
-  claim every tick in 1..=result.last_tick { is_firm(planner, scale.flow(tick)) }
+  // Every step is firm up to the last. The worst loss can't meet the next, if the table has one.
+  claim 0 <= result.last_step <= top_step
+  claim every step in 1..=result.last_step { is_firm(planner, scale.flow(step)) }
   claim losses.is_loss(planner.station, result.worst_loss)
-  claim if result.last_tick < top_tick {
-    not is_met_without(result.worst_loss, planner, scale.flow(result.last_tick + 1))
+  claim if result.last_step < top_step {
+    not is_met_without(result.worst_loss, planner, scale.flow(result.last_step + 1))
   }
 
   claim result.verdicts.size == demands.size and every i, verdict in result.verdicts {
@@ -54,22 +54,22 @@ pub fn cover(planner: Planner, scale: Scale, top_tick: Int, demands: [F64]) -> C
   }
 
   outages = losses.all(planner.station).map(lost => Outage(planner, lost))
-  var last_tick = top_tick, worst = 0
+  var last_step = top_step, worst = 0
   for at, outage in outages {
     invariant every done in outages[..at] {
-      every tick in 1..=last_tick { is_met_without(done.lost, planner, scale.flow(tick)) }
+      every step in 1..=last_step { is_met_without(done.lost, planner, scale.flow(step)) }
     }
 
-    ticks = ticks_left(outage, planner, scale, last_tick)
-    if ticks < last_tick {
-      last_tick = ticks
+    steps = steps_left(outage, planner, scale, last_step)
+    if steps < last_step {
+      last_step = steps
       worst = at
     }
   }
 
   verdicts =
     repeats.map(demands, demand => Verdict { demand, is_firm: all_meet(outages, planner, demand) })
-  Cover { last_tick, worst_loss: outages[worst].lost, verdicts }
+  Cover { last_step, worst_loss: outages[worst].lost, verdicts }
 }
 
 // There's an outage for every loss, and for nothing else.
@@ -90,16 +90,16 @@ fn all_meet(outages: [Outage], planner: Planner, flow: F64) -> Bool {
   outages.all(outage => outage.meets(planner, flow))
 }
 
-// How many of the table's ticks are still met, counting no further than `most`.
-fn ticks_left(outage: Outage, planner: Planner, scale: Scale, most: Int) -> Int {
+// How many of the table's steps are still met, counting no further than `most`.
+fn steps_left(outage: Outage, planner: Planner, scale: Scale, most: Int) -> Int {
   proved require most >= 0, outage.is_for(planner)
   claim 0 <= result <= most
-  claim every tick in 1..=result { is_met_without(outage.lost, planner, scale.flow(tick)) }
+  claim every step in 1..=result { is_met_without(outage.lost, planner, scale.flow(step)) }
   claim if result < most {
     not is_met_without(outage.lost, planner, scale.flow(result + 1))
   }
 
-  var ticks = 0
-  while ticks < most and outage.meets(planner, scale.flow(ticks + 1)) { ticks += 1 }
-  ticks
+  var steps = 0
+  while steps < most and outage.meets(planner, scale.flow(steps + 1)) { steps += 1 }
+  steps
 }

@@ -3,19 +3,19 @@ import ./samples { DrawnStation, adjustable_pump, curved_pump, fixed_pump, level
 import ./staging
 import ./station { Station }
 
-fn top_tick(planner: Planner, scale: Scale) -> Int {
-  staging.stages(planner, scale).last()?.last_tick else 0
+fn top_step(planner: Planner, scale: Scale) -> Int {
+  staging.stages(planner, scale).last()?.last_step else 0
 }
 
 fn cover_of(station: Station, demands: [F64], digits: Int = 3) -> Cover {
   planner = Planner(station)
   scale = Scale(planner.capacity(), digits)
-  cover(planner, scale, top_tick(planner, scale), demands)
+  cover(planner, scale, top_step(planner, scale), demands)
 }
 
 fn outline(station: Station, demands: [F64]) -> (Int, List<Int>, List<Bool>) {
   found = cover_of(station, demands)
-  (found.last_tick, found.worst_loss, found.verdicts.map(verdict => verdict.is_firm))
+  (found.last_step, found.worst_loss, found.verdicts.map(verdict => verdict.is_firm))
 }
 
 // Each pump delivers up to its size.
@@ -28,7 +28,7 @@ test "the worst loss is of the largest pumps, wherever they are in the file" {
     == (150, [1, 3], [true, true, false])
 }
 
-test "losses are compared by the ticks that they leave, and a tie goes to the earlier" {
+test "losses are compared by the steps that they leave, and a tie goes to the earlier" {
   expect outline(station_of([100.2, 100.7], 1), [100.1, 100.5]) == (100, [0], [true, false])
 }
 
@@ -72,7 +72,7 @@ test "agrees with planning the station again after each loss" (drawn: DrawnStati
   station = drawn.station()
   planner = Planner(station)
   scale = Scale(planner.capacity(), 2)
-  ticks = List.filled_by(top_tick(planner, scale), i => i + 1)
+  steps = List.filled_by(top_step(planner, scale), i => i + 1)
   cases = replanned(station)
 
   var demands: List<F64> = [0.0, planner.capacity() * (F64(part) / 255.0)]
@@ -80,16 +80,16 @@ test "agrees with planning the station again after each loss" (drawn: DrawnStati
     demands += [1.0, 1.0 + 1e-10, 1.0 + 1e-6].map(factor => left.capacity() * factor)
   }
 
-  found = cover(planner, scale, ticks.size, demands)
+  found = cover(planner, scale, steps.size, demands)
   expect found.verdicts == demands.map(demand => Verdict {
     demand,
     is_firm: cases.all(((_, left)) => left.best(demand) is not none),
   })
 
   met = cases.map(
-    ((lost, left)) => (lost, ticks.filter(tick => left.best(scale.flow(tick)) is not none))
+    ((lost, left)) => (lost, steps.filter(step => left.best(scale.flow(step)) is not none))
   )
-  expect found.last_tick
-    == (ticks.last_where(tick => met.all(((_, kept)) => kept.has(tick))) else 0)
+  expect found.last_step
+    == (steps.last_where(step => met.all(((_, kept)) => kept.has(step))) else 0)
   expect met.map(((lost, kept)) => (kept.size, lost)).sorted()[0].1 == found.worst_loss
 }

@@ -48,11 +48,11 @@ fn stage_table(solution: Solution, stages: [StageAdvice]) -> Text {
     (first, last) = (stage.first.plan, stage.last.plan)
     rows.push([
       "{at + 1}",
-      tick_text(solution, stage.first_tick),
-      tick_text(solution, stage.last_tick),
+      step_text(solution, stage.first_step),
+      step_text(solution, stage.last_step),
       span(
-        flow_text(solution, first.flow, solution.scale.flow(stage.first_tick)),
-        flow_text(solution, last.flow, solution.scale.flow(stage.last_tick)),
+        flow_text(solution, first.flow, solution.scale.flow(stage.first_step)),
+        flow_text(solution, last.flow, solution.scale.flow(stage.last_step)),
       ),
       span(power_text(solution, first.power), power_text(solution, last.power)),
       speed_spans(solution, stage.first.set, stage.last.set),
@@ -76,7 +76,7 @@ fn speed_spans(solution: Solution, first: Plan, last: Plan) -> Text {
 fn firm_lines(solution: Solution) -> Text {
   firm_demands = solution.cover.verdicts.filter(each => each.is_firm).map(each => each.demand)
   capacity =
-    no_less_than(tick_text(solution, solution.cover.last_tick), firm_demands.max() else 0.0)
+    no_less_than(step_text(solution, solution.cover.last_step), firm_demands.max() else 0.0)
   names = solution.cover.worst_loss.map(at => solution.station.pumps[at].name)
   var text = "Firm capacity: {capacity} m³/h, without {names.join(", ")}\n"
 
@@ -133,7 +133,7 @@ fn plan_rows(solution: Solution, demand: F64, advice: Advice) -> List<List<Text>
 fn unmet_lines(solution: Solution) -> Text {
   reason = if solution.stages.last() is some(top) {
     reach =
-      no_less_than(tick_text(solution, top.last_tick), met_demands(solution.answers).max() else 0.0)
+      no_less_than(step_text(solution, top.last_step), met_demands(solution.answers).max() else 0.0)
     "the allowed combinations reach only {reach} m³/h"
   } else {
     "no allowed combination can run"
@@ -148,7 +148,7 @@ fn unmet_lines(solution: Solution) -> Text {
 }
 
 fn control_sections(solution: Solution, control: Control) -> Text {
-  deadband = tick_text(solution, control.deadband_ticks)
+  deadband = step_text(solution, control.deadband_steps)
   var text = "\nController sequence, with a deadband of {deadband} m³/h\n\n"
   text += stage_table(solution, control.stages)
   if solution.answers.is_empty() { return text }
@@ -168,7 +168,7 @@ fn control_sections(solution: Solution, control: Control) -> Text {
 
 fn passed_over_line(solution: Solution, control: Control) -> Text {
   top = solution.stages.last() else panic("a controller needs stages")
-  "Demands passed over: {control.passed_over}, above {tick_text(solution, top.last_tick)} m³/h\n"
+  "Demands passed over: {control.passed_over}, above {step_text(solution, top.last_step)} m³/h\n"
 }
 
 fn control_table(solution: Solution, followed: [ControlRow]) -> Text {
@@ -236,8 +236,8 @@ fn span(from: Str, to: Str) -> Text {
   if from == to { from } else { "{from} to {to}" }
 }
 
-fn tick_text(solution: Solution, tick: Int) -> Text {
-  solution.scale.flow(tick).to_fixed(solution.scale.places())
+fn step_text(solution: Solution, step: Int) -> Text {
+  solution.scale.flow(step).to_fixed(solution.scale.places())
 }
 
 fn flow_text(solution: Solution, flow: F64, least: F64) -> Text {

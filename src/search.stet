@@ -18,9 +18,9 @@ pub fn farthest(inside: F64, outside: F64, holds: fn(F64) -> Bool) -> F64 {
   }
 }
 
-// Returns `steps + 1` evenly spaced numbers, whose ends are exactly `low` and `high`.
-pub fn evenly_spaced(low: F64, high: F64, steps: Size) -> List<F64> {
-  List.filled_by(steps, i => low + (high - low) * F64(i) / F64(steps)) + [high]
+// Returns `intervals + 1` evenly spaced numbers, whose ends are exactly `low` and `high`.
+pub fn evenly_spaced(low: F64, high: F64, intervals: Size) -> List<F64> {
+  List.filled_by(intervals, i => low + (high - low) * F64(i) / F64(intervals)) + [high]
 }
 
 // Returns each place where `holds` changes between two of the `probes`, on the side where it's

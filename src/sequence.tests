@@ -5,15 +5,15 @@ import ./samples { DrawnStation, curved_pump, fixed_pump, level_station }
 import ./staging
 
 fn Rung.run(self) -> Run {
-  Run { from: @first_tick, up_to: @band.last_tick, running: @band.last.running }
+  Run { from: @first_step, up_to: @band.last_step, running: @band.last.running }
 }
 
-// The ticks are whole m³/h.
+// The steps are whole m³/h.
 fn ends(pumps: [Pump], standby: Size, deadband: Int) -> List<(Int, Int)> {
   planner = Planner(level_station(pumps, standby))
   scale = Scale(100.0, 3)
   rungs(planner, scale, staging.stages(planner, scale), deadband)
-    .map(rung => (rung.first_tick, rung.band.last_tick))
+    .map(rung => (rung.first_step, rung.band.last_step))
 }
 
 test "an Up to rises by half the deadband, rounded down, but the last one stays" {
@@ -52,18 +52,18 @@ test "every step of a stage is delivered, within the limits" (drawn: DrawnStatio
   in_service = station.pumps.count(pump => not pump.is_out_of_service)
   var top = 0
   for rung in rungs(planner, scale, stages, 1 + Int(part) % 16) {
-    expect 1 <= rung.first_tick <= top + 1 <= rung.band.last_tick
-    top = rung.band.last_tick
-    for tick in rung.first_tick..=top {
-      plan = rung.band.plan_for(planner, scale.flow(tick))
+    expect 1 <= rung.first_step <= top + 1 <= rung.band.last_step
+    top = rung.band.last_step
+    for step in rung.first_step..=top {
+      plan = rung.band.plan_for(planner, scale.flow(step))
       expect plan.running == rung.band.last.running
       expect in_service - plan.running.size >= station.standby
 
       speeds = List.filled_by(plan.running.size, i => (plan.running[i], plan.duties[i].speed))
       (flow, _) = model.run(station, speeds, 1e-6) else panic("the speeds break a rule")
-      expect flow >= scale.flow(tick) * (1.0 - 1e-5)
+      expect flow >= scale.flow(step) * (1.0 - 1e-5)
     }
   }
 
-  expect top == (stages.last()?.last_tick else 0)
+  expect top == (stages.last()?.last_step else 0)
 }

@@ -93,9 +93,9 @@ fn within_limits(station: Station, demand: F64, plan: Plan, places: Int) -> Atte
 fn neighbors(counts: [F64]) -> List<List<F64>> {
   var found = List<List<F64>>()
   for i in 0..counts.size {
-    for step in [1.0, -1.0] {
+    for change in [1.0, -1.0] {
       var moved = copy counts
-      moved[i] += step
+      moved[i] += change
       found.push(moved)
     }
   }

@@ -21,7 +21,7 @@ pub data ControlRow { demand: F64, response: Response, cheapest: Frozen<Plan> }
 
 // What a deadband adds to the report.
 pub data Control {
-  deadband_ticks: Int,
+  deadband_steps: Int,
   delay: Size,
   stages: List<StageAdvice>,
   rows: List<ControlRow>,
@@ -85,7 +85,7 @@ pub fn Solution.new(
     firm.cover(
       fresh_planner,
       result.scale,
-      result.stages.last()?.last_tick else 0,
+      result.stages.last()?.last_step else 0,
       result.answers.filter(answer => answer.advice is not none).map(answer => answer.demand),
     ),
   )
@@ -101,7 +101,7 @@ pub fn Solution.new(
   cheapest = staging.stages(planner, scale)
   stages = cheapest.map(stage => StageAdvice(station, scale, stage))
   answers = answers_for(planner, demands)
-  cover = firm.cover(planner, scale, stages.last()?.last_tick else 0, met_demands(answers))
+  cover = firm.cover(planner, scale, stages.last()?.last_step else 0, met_demands(answers))
   control = control_for(planner, scale, cheapest, answers, deadband, delay)
   Solution { station, scale, stages, answers, cover, control }
 }
@@ -121,12 +121,12 @@ fn control_for(
 
   // It has the sequence for no less than the deadband, and a row for each demand within the table.
   claim if result is some(control) and deadband is some(least) {
-    sequenced = sequence.rungs(planner, scale, stages, control.deadband_ticks)
+    sequenced = sequence.rungs(planner, scale, stages, control.deadband_steps)
     flows = answers
-      .filter(answer => answer.demand <= scale.flow(stages[stages.size - 1].last_tick))
+      .filter(answer => answer.demand <= scale.flow(stages[stages.size - 1].last_step))
       .map(answer => answer.demand)
     settled = controller.follow(planner, scale, sequenced, flows, delay)
-    not (scale.flow(control.deadband_ticks) < least)
+    not (scale.flow(control.deadband_steps) < least)
       and control.delay == delay
       and control.stages.size == sequenced.size
       and (every i, stage in control.stages { stage.is_for(sequenced[i].stage(planner, scale)) })
@@ -137,12 +137,12 @@ fn control_for(
   }
 
   top = try stages.last()
-  deadband_ticks = scale.ticks_to_reach(try deadband)
-  rungs = sequence.rungs(planner, scale, stages, deadband_ticks)
-  followed = answers.filter(answer => answer.demand <= scale.flow(top.last_tick))
+  deadband_steps = scale.steps_to_reach(try deadband)
+  rungs = sequence.rungs(planner, scale, stages, deadband_steps)
+  followed = answers.filter(answer => answer.demand <= scale.flow(top.last_step))
   responses = controller.follow(planner, scale, rungs, followed.map(answer => answer.demand), delay)
   Control {
-    deadband_ticks,
+    deadband_steps,
     delay,
     stages: rungs.map(rung => StageAdvice(planner.station, scale, rung.stage(planner, scale))),
     rows: List.filled_by(followed.size, i => control_row(followed[i], responses[i])),

@@ -15,7 +15,7 @@ pub const usual_digits = 4
 // leaves room for a tie, and for the solver's own error.
 const contending = 0.998
 
-// The flows that the table can print, which are whole numbers of a power of ten. Each is a *tick*.
+// The flows that the table can print, which are whole numbers of a power of ten. Each is a *step*.
 pub type Scale { exponent: Int }
 
 // The scale on which `capacity` has this many digits.
@@ -28,27 +28,27 @@ pub fn Scale.new(capacity: F64, digits: Int) -> Scale {
 pub fn Scale.places(self) -> Int { max(-@exponent, 0) }
 
 // Dividing gives the very same float as reading the printed flow would.
-pub fn Scale.flow(self, tick: Int) -> F64 {
+pub fn Scale.flow(self, step: Int) -> F64 {
   if @exponent < 0 {
-    F64(tick) / (10.0).powi(-@exponent)
+    F64(step) / (10.0).powi(-@exponent)
   } else {
-    F64(tick) * (10.0).powi(@exponent)
+    F64(step) * (10.0).powi(@exponent)
   }
 }
 
-// The fewest ticks that come to at least `flow`.
-pub fn Scale.ticks_to_reach(self, flow: F64) -> Int {
+// The fewest steps that come to at least `flow`.
+pub fn Scale.steps_to_reach(self, flow: F64) -> Int {
   claim not (@flow(result) < flow) and not (@flow(result - 1) >= flow)
 
   // The quotient is only a guess, since it may land on the wrong side of a whole number.
-  var ticks = (flow / @flow(1)).ceil().to_int() else panic("a flow is at most 10^18 ticks")
-  while @flow(ticks - 1) >= flow { ticks -= 1 }
-  while @flow(ticks) < flow { ticks += 1 }
-  ticks
+  var steps = (flow / @flow(1)).ceil().to_int() else panic("a flow is at most 10^18 steps")
+  while @flow(steps - 1) >= flow { steps -= 1 }
+  while @flow(steps) < flow { steps += 1 }
+  steps
 }
 
-// A run of ticks that share a combination, with the plans at its two ends.
-pub data Stage { first_tick: Int, last_tick: Int, first: Plan, last: Plan }
+// A run of steps that share a combination, with the plans at its two ends.
+pub data Stage { first_step: Int, last_step: Int, first: Plan, last: Plan }
 
 // A candidate's cheapest plan for some demand.
 data Solved { demand: F64, plan: Plan? }
@@ -91,23 +91,23 @@ pub spec fn is_winner(plan: Plan, planner: Planner, demand: F64) -> Bool {
     and any rivals: List<Solved> { are_solved(rivals, planner, demand) and wins(plan, rivals) }
 }
 
-// The stage's pumps win at every one of its ticks, and its two plans are the winners at its ends.
+// The stage's pumps win at every one of its steps, and its two plans are the winners at its ends.
 pub spec fn is_right(stage: Stage, planner: Planner, scale: Scale) -> Bool {
-  is_winner(stage.first, planner, scale.flow(stage.first_tick))
-    and is_winner(stage.last, planner, scale.flow(stage.last_tick))
-    and every tick in stage.first_tick..=stage.last_tick {
+  is_winner(stage.first, planner, scale.flow(stage.first_step))
+    and is_winner(stage.last, planner, scale.flow(stage.last_step))
+    and every step in stage.first_step..=stage.last_step {
       any plan: Plan {
-        plan.running == stage.first.running and is_winner(plan, planner, scale.flow(tick))
+        plan.running == stage.first.running and is_winner(plan, planner, scale.flow(step))
       }
     }
 }
 
-// The stages in order, from the first tick up to the last that can be met.
+// The stages in order, from the first step up to the last that can be met.
 pub fn stages(planner: Planner, scale: Scale) -> List<Stage> {
-  claim if result.size > 0 { result[0].first_tick == 1 }
-  claim every i in 1..result.size { result[i].first_tick == result[i - 1].last_tick + 1 }
+  claim if result.size > 0 { result[0].first_step == 1 }
+  claim every i in 1..result.size { result[i].first_step == result[i - 1].last_step + 1 }
   claim every stage in result {
-    stage.first_tick <= stage.last_tick
+    stage.first_step <= stage.last_step
       and stage.first.running == stage.last.running
       and safety.keeps_limits(planner.station, stage.first)
       and safety.keeps_limits(planner.station, stage.last)
@@ -116,19 +116,19 @@ pub fn stages(planner: Planner, scale: Scale) -> List<Stage> {
   claim every stage in result { is_right(stage, planner, scale) }
 
   // The table doesn't stop short of the station's capacity.
-  claim not (0.0 < scale.flow((result.last()?.last_tick else 0) + 1) <= planner.capacity())
+  claim not (0.0 < scale.flow((result.last()?.last_step else 0) + 1) <= planner.capacity())
 
-  var sweep = Sweep(planner), found = List<Stage>(), tick = 0
+  var sweep = Sweep(planner), found = List<Stage>(), step = 0
   loop {
-    invariant tick == (found.last()?.last_tick else 0)
+    invariant step == (found.last()?.last_step else 0)
 
-    tick += 1
-    plan = sweep.best(planner, scale.flow(tick)) else return found
+    step += 1
+    plan = sweep.best(planner, scale.flow(step)) else return found
     if edit found.last() is some(stage) and stage.first.running == plan.running {
-      stage.last_tick = tick
+      stage.last_step = step
       stage.last = plan
     } else {
-      found.push(Stage { first_tick: tick, last_tick: tick, first: plan, last: plan })
+      found.push(Stage { first_step: step, last_step: step, first: plan, last: plan })
     }
   }
 }

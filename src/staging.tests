@@ -11,27 +11,27 @@ test "the first step is within any capacity, even beside a power of ten" {
   expect 0.0 < Scale(capacity, 4).flow(1) <= capacity
 }
 
-test "a flow is rounded up to a whole number of ticks, at any size" {
-  expect Scale(512.36, 4).ticks_to_reach(16.02) == 161
-  expect Scale(512.36, 4).ticks_to_reach(24.7) == 247
-  expect Scale(54321.0, 4).ticks_to_reach(15.0) == 2
-  expect Scale(1e10, 4).ticks_to_reach(1e-6) == 1
-  expect Scale(1e-6, 4).flow(Scale(1e-6, 4).ticks_to_reach(1e9)) == 1e9
+test "a flow is rounded up to a whole number of steps, at any size" {
+  expect Scale(512.36, 4).steps_to_reach(16.02) == 161
+  expect Scale(512.36, 4).steps_to_reach(24.7) == 247
+  expect Scale(54321.0, 4).steps_to_reach(15.0) == 2
+  expect Scale(1e10, 4).steps_to_reach(1e-6) == 1
+  expect Scale(1e-6, 4).flow(Scale(1e-6, 4).steps_to_reach(1e9)) == 1e9
 }
 
 test "a flow that's written on a step stays there, and the least bit more goes up" {
   scale = Scale(each(0.005, 5.0, 50.0, 500.0, 50000.0), 4)
-  for tick in 1..=10_000 {
-    written = scale.flow(tick).to_fixed(scale.places()).to_float() else panic("it's a number")
-    expect scale.ticks_to_reach(written) == tick
-    expect scale.ticks_to_reach(F64.from_bits(written.bits() + 1)) == tick + 1
+  for step in 1..=10_000 {
+    written = scale.flow(step).to_fixed(scale.places()).to_float() else panic("it's a number")
+    expect scale.steps_to_reach(written) == step
+    expect scale.steps_to_reach(F64.from_bits(written.bits() + 1)) == step + 1
   }
 }
 
 fn outline(station: Station) -> List<(Int, Int, List<Int>)> {
   planner = Planner(station)
   stages(planner, Scale(planner.capacity(), 3))
-    .map(it => (it.first_tick, it.last_tick, it.last.running))
+    .map(it => (it.first_step, it.last_step, it.last.running))
 }
 
 test "the fixed pump takes over only where it ties, and then both run" {
@@ -44,17 +44,17 @@ test "a station that can deliver nothing has no stages" {
   expect outline(Station { ..level_station([fixed_pump("A")]), lift: 70.0 }).is_empty()
 }
 
-test "each tick's stage is what trying every combination gives" (drawn: DrawnStation) {
+test "each step's stage is what trying every combination gives" (drawn: DrawnStation) {
   set_time_limit(120s)
   planner = Planner(drawn.station())
   scale = Scale(planner.capacity(), 2)
-  var tick = 1
+  var step = 1
   for stage in stages(planner, scale) {
-    while tick <= stage.last_tick {
-      expect planner.best(scale.flow(tick))?.running == stage.first.running
-      tick += 1
+    while step <= stage.last_step {
+      expect planner.best(scale.flow(step))?.running == stage.first.running
+      step += 1
     }
   }
 
-  expect planner.best(scale.flow(tick)) is none
+  expect planner.best(scale.flow(step)) is none
 }
