@@ -4,51 +4,57 @@ import ./plan { Plan }
 import ./planner { Planner }
 import ./repeats { Memo }
 import ./safety
-import ./sequence { Rung }
+import ./sequence { ControllerStage }
 import ./staging { Scale }
 
-// Where a demand is, if it's outside the controller's rung.
+// Where a demand is, if it's outside the controller's stage.
 pub type Side = below | above
 
-// The controller has kept its rung for this many demands in a row, all on one side of it.
+// The controller has kept its stage for this many demands in a row, all on one side of it.
 pub data Wait { side: Side, rows: Size }
 
-// The rung that the controller is in for a demand, and how it runs the pumps there.
+// The stage that the controller is in for a demand, and how it runs the pumps there.
 pub data Response { at: Int, advice: Advice, wait: Wait? }
 
-// There's a memo of `advice_at` for each rung.
-spec fn are_memos_for(memos: [Memo<Advice?>], planner: Planner, rungs: [Rung]) -> Bool {
-  memos.size == rungs.size and every at, memo in memos {
+// There's a memo of `advice_at` for each stage.
+spec fn are_memos_for(memos: [Memo<Advice?>], planner: Planner, stages: [ControllerStage]) -> Bool {
+  memos.size == stages.size and every at, memo in memos {
     memo.all((demand, advice) => {
-      advice_at(planner, rungs[at], demand) returns _
-        and identical(advice, advice_at(planner, rungs[at], demand))
+      advice_at(planner, stages[at], demand) returns _
+        and identical(advice, advice_at(planner, stages[at], demand))
     })
   }
 }
 
-// The rung that the controller is in as it takes demand `i`.
-spec fn rung_before(responses: [Response], i: Int) -> Int { responses.get(i - 1)?.at else 0 }
+// The stage that the controller is in as it takes demand `i`.
+spec fn stage_before(responses: [Response], i: Int) -> Int { responses.get(i - 1)?.at else 0 }
 
-// It went up through only rungs that the demand is above, or down through only those it's below.
-spec fn had_to_move(scale: Scale, rungs: [Rung], from: Int, to: Int, demand: F64) -> Bool {
-  0 <= from < rungs.size
-    and 0 <= to < rungs.size
-    and (every at in from..to { demand > scale.flow(rungs[at].band.last_step) })
-    and every at in to + 1..=from { demand < scale.flow(rungs[at].first_step) }
+// It went up through only stages that the demand is above, or down through only those it's below.
+spec fn had_to_move(
+  scale: Scale,
+  stages: [ControllerStage],
+  from: Int,
+  to: Int,
+  demand: F64,
+) -> Bool {
+  0 <= from < stages.size
+    and 0 <= to < stages.size
+    and (every at in from..to { demand > scale.flow(stages[at].top.step) })
+    and every at in to + 1..=from { demand < scale.flow(stages[at].first_step) }
 }
 
-// The side of rung `at` that the demand is outside on, if any. Nothing is below the first rung.
-spec fn side_of(scale: Scale, rungs: [Rung], at: Int, demand: F64) -> Side? {
-  rung = try rungs.get(at)
-  if demand > scale.flow(rung.band.last_step) { return :above }
-  if at > 0 and demand < scale.flow(rung.first_step) { :below } else { none }
+// The side of stage `at` that the demand is outside on, if any. Nothing is below the first stage.
+spec fn side_of(scale: Scale, stages: [ControllerStage], at: Int, demand: F64) -> Side? {
+  stage = try stages.get(at)
+  if demand > scale.flow(stage.top.step) { return :above }
+  if at > 0 and demand < scale.flow(stage.first_step) { :below } else { none }
 }
 
-// The rungs overlap in steps, so this holds of their flows too. But the prover can't follow the
+// The stages overlap in steps, so this holds of their flows too. But the prover can't follow the
 // power of ten between the two, so the claims that need it say so.
-spec fn has_no_gaps(scale: Scale, rungs: [Rung]) -> Bool {
-  every i in 1..rungs.size {
-    scale.flow(rungs[i].first_step) <= scale.flow(rungs[i - 1].band.last_step)
+spec fn has_no_gaps(scale: Scale, stages: [ControllerStage]) -> Bool {
+  every i in 1..stages.size {
+    scale.flow(stages[i].first_step) <= scale.flow(stages[i - 1].top.step)
   }
 }
 
@@ -58,77 +64,77 @@ spec fn rows_waited(before: Response?, side: Side) -> Int {
 }
 
 // A demand that's outside waits, and is counted, until the delay is used up. But the first doesn't,
-// nor one of 0, nor one that the pumps can't meet. Any other ends in a rung that it isn't outside.
+// nor one of 0, nor one that the pumps can't meet. Any other ends in a stage that it isn't outside.
 spec fn keeps_time(
   planner: Planner,
   scale: Scale,
-  rungs: [Rung],
+  stages: [ControllerStage],
   delay: Int,
   before: Response?,
   demand: F64,
   response: Response,
 ) -> Bool {
   if before is some(last)
-      and side_of(scale, rungs, last.at, demand) is some(side)
+      and side_of(scale, stages, last.at, demand) is some(side)
       and rows_waited(before, side) < delay
       and demand != 0.0
-      and rungs[last.at].band.can_meet(planner, demand) {
+      and stages[last.at].top.can_meet(planner, demand) {
     response.at == last.at
       and response.wait is some(wait)
       and wait.side == side
       and wait.rows == rows_waited(before, side) + 1
   } else {
-    response.wait is none and side_of(scale, rungs, response.at, demand) is none
+    response.wait is none and side_of(scale, stages, response.at, demand) is none
   }
 }
 
-// Takes the demands in order, starting from the first rung. None may be above the top of the last.
+// Takes the demands in order, starting from the first stage. None may be above the top of the last.
 pub fn follow(
   planner: Planner,
   scale: Scale,
-  rungs: [Rung],
+  stages: [ControllerStage],
   demands: [F64],
   delay: Size = 0,
 ) -> List<Response> {
-  proved require every rung in rungs { rung.band.is_met(planner, scale) }
+  proved require every stage in stages { stage.top.is_met(planner, scale) }
   claim result.size == demands.size
   claim every i, response in result {
-    had_to_move(scale, rungs, rung_before(result, i), response.at, demands[i])
+    had_to_move(scale, stages, stage_before(result, i), response.at, demands[i])
   }
 
-  claim if has_no_gaps(scale, rungs) {
+  claim if has_no_gaps(scale, stages) {
     every i, response in result {
-      keeps_time(planner, scale, rungs, delay, result.get(i - 1), demands[i], response)
+      keeps_time(planner, scale, stages, delay, result.get(i - 1), demands[i], response)
     }
   }
 
-  // It runs all the pumps of its rung, even as it waits, and they deliver the demand safely.
+  // It runs all the pumps of its stage, even as it waits, and they deliver the demand safely.
   claim every i, response in result {
     safety.is_sound(planner.station, demands[i], response.advice.plan)
       and response.advice.is_safe(planner.station, demands[i])
       and if demands[i] == 0.0 {
         response.advice.plan.running.is_empty()
       } else {
-        response.advice.plan.running == rungs[response.at].band.last.running
+        response.advice.plan.running == stages[response.at].top.plan.running
       }
   }
 
-  // A rung always has the same advice for a demand.
+  // A stage always has the same advice for a demand.
   claim every i, response in result {
-    identical(advice_at(planner, rungs[response.at], demands[i]), some(response.advice))
+    identical(advice_at(planner, stages[response.at], demands[i]), some(response.advice))
   }
 
-  var responses = List<Response>(), memos = List.filled(rungs.size, Memo<Advice?>())
+  var responses = List<Response>(), memos = List.filled(stages.size, Memo<Advice?>())
   for at, demand in demands {
-    invariant are_memos_for(memos, planner, rungs)
+    invariant are_memos_for(memos, planner, stages)
     invariant responses.size == at
-      and if has_no_gaps(scale, rungs) {
+      and if has_no_gaps(scale, stages) {
         every i, response in responses {
-          keeps_time(planner, scale, rungs, delay, responses.get(i - 1), demands[i], response)
+          keeps_time(planner, scale, stages, delay, responses.get(i - 1), demands[i], response)
         }
       }
 
-    responses.push(respond(edit memos, planner, scale, rungs, delay, responses.last(), demand))
+    responses.push(respond(edit memos, planner, scale, stages, delay, responses.last(), demand))
   }
 
   responses
@@ -138,53 +144,56 @@ fn respond(
   edit memos: List<Memo<Advice?>>,
   planner: Planner,
   scale: Scale,
-  rungs: [Rung],
+  stages: [ControllerStage],
   delay: Size,
   before: Response?,
   demand: F64,
 ) -> Response {
-  proved require are_memos_for(memos, planner, rungs)
-  claim are_memos_for(memos, planner, rungs)
-  claim if has_no_gaps(scale, rungs) {
-    keeps_time(planner, scale, rungs, delay, before, demand, result)
+  proved require are_memos_for(memos, planner, stages)
+  claim are_memos_for(memos, planner, stages)
+  claim if has_no_gaps(scale, stages) {
+    keeps_time(planner, scale, stages, delay, before, demand, result)
   }
 
   from = before?.at else 0
-  to = settle(scale, rungs, from, demand)
-  prove if to == from and has_no_gaps(scale, rungs) { side_of(scale, rungs, from, demand) is none }
+  to = settle(scale, stages, from, demand)
+  prove if to == from and has_no_gaps(scale, stages) {
+    side_of(scale, stages, from, demand) is none
+  }
+
   if before is some(last) and to != from and demand != 0.0 {
     side: Side = if to > from { :above } else { :below }
-    prove if has_no_gaps(scale, rungs) { side_of(scale, rungs, from, demand) == side }
+    prove if has_no_gaps(scale, stages) { side_of(scale, stages, from, demand) == side }
     waited = if last.wait is some(wait) and wait.side == side { wait.rows } else { 0 }
 
     // It never waits with pumps that can't deliver the demand.
-    if waited < delay and recall(edit memos, planner, rungs, from, demand) is some(advice) {
+    if waited < delay and recall(edit memos, planner, stages, from, demand) is some(advice) {
       return Response { at: from, advice, wait: Wait { side, rows: waited + 1 } }
     }
   }
 
-  advice = recall(edit memos, planner, rungs, to, demand)
-    else panic("a rung's pumps meet any demand up to its top")
+  advice = recall(edit memos, planner, stages, to, demand)
+    else panic("a stage's pumps meet any demand up to its top")
   Response { at: to, advice, wait: none }
 }
 
 fn recall(
   edit memos: List<Memo<Advice?>>,
   planner: Planner,
-  rungs: [Rung],
+  stages: [ControllerStage],
   at: Int,
   demand: F64,
 ) -> Advice? {
-  require 0 <= at < rungs.size
-  proved require are_memos_for(memos, planner, rungs)
-  claim are_memos_for(memos, planner, rungs)
-  claim advice_at(planner, rungs[at], demand) returns _
-    and identical(result, advice_at(planner, rungs[at], demand))
+  require 0 <= at < stages.size
+  proved require are_memos_for(memos, planner, stages)
+  claim are_memos_for(memos, planner, stages)
+  claim advice_at(planner, stages[at], demand) returns _
+    and identical(result, advice_at(planner, stages[at], demand))
   claim if demand != 0.0 {
-    (result is not none) == rungs[at].band.can_meet(planner, demand)
+    (result is not none) == stages[at].top.can_meet(planner, demand)
   }
 
-  memos[at].get(demand, () => advice_at(planner, rungs[at], demand))
+  memos[at].get(demand, () => advice_at(planner, stages[at], demand))
 }
 
 // Two steps that are a whole deadband apart lie strictly between the demands.
@@ -194,41 +203,41 @@ spec fn is_past_deadband(scale: Scale, deadband: Int, low: F64, high: F64) -> Bo
   }
 }
 
-// If one demand moves the controller into a rung and another moves it back out the way it came,
+// If one demand moves the controller into a stage and another moves it back out the way it came,
 // they differ by more than the deadband.
 pub proof fn never_hunts(
   planner: Planner,
   scale: Scale,
-  rungs: [Rung],
+  stages: [ControllerStage],
   deadband: Int,
   demands: [F64],
   delay: Size,
   i: Int,
   j: Int,
 ) {
-  require sequence.overlap_by(rungs, deadband), deadband > 0
-  require every rung in rungs { rung.first_step >= 1 and rung.band.is_met(planner, scale) }
+  require sequence.overlap_by(stages, deadband), deadband > 0
+  require every stage in stages { stage.first_step >= 1 and stage.top.is_met(planner, scale) }
   require 0 <= i < j < demands.size
 
-  spec responses = follow(planner, scale, rungs, demands, delay)
+  spec responses = follow(planner, scale, stages, demands, delay)
   spec at = responses[i].at
-  claim if rung_before(responses, i) < at
-      and at == rung_before(responses, j)
+  claim if stage_before(responses, i) < at
+      and at == stage_before(responses, j)
       and responses[j].at < at {
     is_past_deadband(scale, deadband, demands[j], demands[i])
   }
 
-  claim if rung_before(responses, i) > at
-      and at == rung_before(responses, j)
+  claim if stage_before(responses, i) > at
+      and at == stage_before(responses, j)
       and responses[j].at > at {
     is_past_deadband(scale, deadband, demands[i], demands[j])
   }
 }
 
-// Each of these responses leaves the controller with the demand on that side of its rung.
+// Each of these responses leaves the controller with the demand on that side of its stage.
 spec fn is_left_outside(
   scale: Scale,
-  rungs: [Rung],
+  stages: [ControllerStage],
   demands: [F64],
   responses: [Response],
   side: Side,
@@ -238,51 +247,51 @@ spec fn is_left_outside(
   0 <= first
     and first + count <= min(responses.size, demands.size)
     and every i in first..first + count {
-      side_of(scale, rungs, responses[i].at, demands[i]) == side
+      side_of(scale, stages, responses[i].at, demands[i]) == side
     }
 }
 
-// The controller is never left outside its rung, on one side, for more rows than the delay. So with
-// no delay, it's never left outside at all.
+// The controller is never left outside its stage, on one side, for more rows than the delay. So
+// with no delay, it's never left outside at all.
 pub proof fn never_sticks(
   planner: Planner,
   scale: Scale,
-  rungs: [Rung],
+  stages: [ControllerStage],
   demands: [F64],
   delay: Size,
   side: Side,
   first: Int,
   count: Int,
 ) {
-  require every rung in rungs { rung.band.is_met(planner, scale) }
-  require has_no_gaps(scale, rungs), count > 0
+  require every stage in stages { stage.top.is_met(planner, scale) }
+  require has_no_gaps(scale, stages), count > 0
 
-  spec responses = follow(planner, scale, rungs, demands, delay)
-  claim if is_left_outside(scale, rungs, demands, responses, side, first, count) {
+  spec responses = follow(planner, scale, stages, demands, delay)
+  claim if is_left_outside(scale, stages, demands, responses, side, first, count) {
     count <= rows_waited(responses[first + count - 1], side) <= delay
   }
 
   if count > 1 {
-    never_sticks(planner, scale, rungs, demands, delay, side, first, count - 1)
+    never_sticks(planner, scale, stages, demands, delay, side, first, count - 1)
   }
 }
 
-fn settle(scale: Scale, rungs: [Rung], start: Int, demand: F64) -> Int {
-  require 0 <= start < rungs.size
-  claim had_to_move(scale, rungs, start, result, demand)
-  claim if has_no_gaps(scale, rungs) { side_of(scale, rungs, result, demand) is none }
+fn settle(scale: Scale, stages: [ControllerStage], start: Int, demand: F64) -> Int {
+  require 0 <= start < stages.size
+  claim had_to_move(scale, stages, start, result, demand)
+  claim if has_no_gaps(scale, stages) { side_of(scale, stages, result, demand) is none }
 
   var at = start
-  while demand > scale.flow(rungs[at].band.last_step) { at += 1 }
-  while at > 0 and demand < scale.flow(rungs[at].first_step) { at -= 1 }
+  while demand > scale.flow(stages[at].top.step) { at += 1 }
+  while at > 0 and demand < scale.flow(stages[at].first_step) { at -= 1 }
   at
 }
 
-// It's none if the rung's pumps can't meet the demand.
-fn advice_at(planner: Planner, rung: Rung, demand: F64) -> Advice? {
+// It's none if the stage's pumps can't meet the demand.
+fn advice_at(planner: Planner, stage: ControllerStage, demand: F64) -> Advice? {
   station = planner.station
   if demand != 0.0 {
-    return Advice(station, demand, try rung.band.try_plan_for(planner, demand))
+    return Advice(station, demand, try stage.top.try_plan_for(planner, demand))
   }
 
   idle = Plan { flow: 0.0, head: station.outlet_head(0.0), running: [], duties: [], power: 0.0 }

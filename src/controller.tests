@@ -11,7 +11,7 @@ fn responses_to(demands: [F64], delay: Size = 0) -> List<Response> {
   follow(
     planner,
     scale,
-    sequence.rungs(planner, scale, staging.stages(planner, scale), 30),
+    sequence.stages(planner, scale, staging.stages(planner, scale), 30),
     demands,
     delay,
   )
@@ -76,8 +76,8 @@ fn with_headroom(demands: [F64], delay: Size) -> List<Response> {
   ]
   planner = Planner(level_station(pumps, 2))
   scale = Scale(100.0, 3)
-  rungs = sequence.rungs(planner, scale, staging.stages(planner, scale), 4)
-  follow(planner, scale, rungs, demands, delay)
+  stages = sequence.stages(planner, scale, staging.stages(planner, scale), 4)
+  follow(planner, scale, stages, demands, delay)
 }
 
 test "above its stage, it waits for just the demands that its pumps can meet" {
@@ -96,11 +96,11 @@ test "it follows the demands as the model does" (drawn: DrawnStation, part: u8, 
   set_time_limit(120s)
   planner = Planner(drawn.station())
   scale = Scale(planner.capacity(), 2)
-  stages = staging.stages(planner, scale)
-  top = stages.last()?.last_step else return
+  table = staging.stages(planner, scale)
+  top = table.last()?.last_step else return
   deadband = 1 + Int(part) % 8
-  rungs = sequence.rungs(planner, scale, stages, deadband)
-  runs = controller_model.sequence(planner, scale, stages, deadband)
+  stages = sequence.stages(planner, scale, table, deadband)
+  modeled = controller_model.sequence(planner, scale, table, deadband)
 
   // The demand often stays as it was, and is sometimes 0.
   var rng = random.new(u64(seed)), demands = List<F64>(), step = rng.below(top + 1)
@@ -110,9 +110,9 @@ test "it follows the demands as the model does" (drawn: DrawnStation, part: u8, 
   }
 
   for delay in 0..4 {
-    responses = follow(planner, scale, rungs, demands, delay)
+    responses = follow(planner, scale, stages, demands, delay)
     expect responses.map(each => Row { at: each.at, has_waited: each.wait is not none })
-      == controller_model.follow(planner, scale, runs, demands, delay)
+      == controller_model.follow(planner, scale, modeled, demands, delay)
   }
 }
 
@@ -120,8 +120,8 @@ test "it turns back only after more than the deadband" (drawn: DrawnStation, par
   set_time_limit(120s)
   planner = Planner(drawn.station())
   scale = Scale(planner.capacity(), 2)
-  stages = staging.stages(planner, scale)
-  top = stages.last()?.last_step else return
+  table = staging.stages(planner, scale)
+  top = table.last()?.last_step else return
   deadband = 1 + Int(part) % 16
 
   // The demand wanders in half steps, with an occasional leap.
@@ -133,10 +133,10 @@ test "it turns back only after more than the deadband" (drawn: DrawnStation, par
   }
 
   demands = halves.map(each => (scale.flow(each / 2) + scale.flow((each + 1) / 2)) / 2.0)
-  rungs = sequence.rungs(planner, scale, stages, deadband)
+  stages = sequence.stages(planner, scale, table, deadband)
   for delay in [0, 1 + rng.below(3)] {
     var at = 0, direction = 0, changed_at = 0
-    for i, response in follow(planner, scale, rungs, demands, delay) {
+    for i, response in follow(planner, scale, stages, demands, delay) {
       expect response.advice.plan.flow >= demands[i]
       move = (response.at - at).sign()
       if move == 0 { continue }

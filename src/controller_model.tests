@@ -5,7 +5,7 @@ import ./planner { Planner }
 import ./staging { Scale, Stage }
 
 // A stage, in steps.
-pub data Run { from: Int, up_to: Int, running: List<Int> }
+pub data ModelStage { from: Int, up_to: Int, running: List<Int> }
 
 fn plan_for(planner: Planner, running: [Int], flow: F64) -> Plan? {
   planner.candidates.first_where(each => each.running == running)?.cheapest(planner.station, flow)
@@ -20,90 +20,97 @@ fn wins(planner: Planner, running: [Int], rival: [Int], flow: F64) -> Bool {
 }
 
 // `owners` has the pumps for each step, starting with the first.
-fn runs_of(owners: [List<Int>]) -> List<Run> {
-  var runs = List<Run>()
+fn stages_of(owners: [List<Int>]) -> List<ModelStage> {
+  var stages = List<ModelStage>()
   for i, running in owners {
-    if edit runs.last() is some(run) and run.running == running {
-      run.up_to = i + 1
+    if edit stages.last() is some(stage) and stage.running == running {
+      stage.up_to = i + 1
     } else {
-      runs.push(Run { from: i + 1, up_to: i + 1, running })
+      stages.push(ModelStage { from: i + 1, up_to: i + 1, running })
     }
   }
 
-  runs
+  stages
 }
 
-fn can_drop(planner: Planner, scale: Scale, runs: [Run], at: Int) -> Bool {
-  if runs.size == 1 { return false }
-  at < runs.size - 1 or every step in runs[at].from..=runs[at].up_to {
-    plan_for(planner, runs[at - 1].running, scale.flow(step)) is not none
+fn can_drop(planner: Planner, scale: Scale, stages: [ModelStage], at: Int) -> Bool {
+  if stages.size == 1 { return false }
+  at < stages.size - 1 or every step in stages[at].from..=stages[at].up_to {
+    plan_for(planner, stages[at - 1].running, scale.flow(step)) is not none
   }
 }
 
-pub fn without_narrow(planner: Planner, scale: Scale, stages: [Stage], deadband: Int) -> List<Run> {
+pub fn without_narrow(
+  planner: Planner,
+  scale: Scale,
+  table: [Stage],
+  deadband: Int,
+) -> List<ModelStage> {
   var owners = List<List<Int>>()
-  for stage in stages { owners.grow_to(stage.last_step, stage.first.running) }
+  for stage in table { owners.grow_to(stage.last_step, stage.first.running) }
 
   loop {
-    runs = runs_of(owners)
+    stages = stages_of(owners)
     at = List
-        .filled_by(runs.size, i => i)
-        .filter(i => runs[i].up_to - runs[i].from < deadband and can_drop(planner, scale, runs, i))
-        .min_by(i => (runs[i].up_to - runs[i].from, i))
-      else return runs
+        .filled_by(stages.size, i => i)
+        .filter(
+          i => stages[i].up_to - stages[i].from < deadband and can_drop(planner, scale, stages, i)
+        )
+        .min_by(i => (stages[i].up_to - stages[i].from, i))
+      else return stages
 
     var goes_below = at > 0
-    for step in runs[at].from..=runs[at].up_to {
-      if goes_below and at < runs.size - 1 and runs[at - 1].running != runs[at + 1].running {
-        goes_below = wins(planner, runs[at - 1].running, runs[at + 1].running, scale.flow(step))
+    for step in stages[at].from..=stages[at].up_to {
+      if goes_below and at < stages.size - 1 and stages[at - 1].running != stages[at + 1].running {
+        goes_below = wins(planner, stages[at - 1].running, stages[at + 1].running, scale.flow(step))
       }
 
-      owners[step - 1] = runs[if goes_below { at - 1 } else { at + 1 }].running
+      owners[step - 1] = stages[if goes_below { at - 1 } else { at + 1 }].running
     }
   }
 }
 
-pub fn sequence(planner: Planner, scale: Scale, stages: [Stage], deadband: Int) -> List<Run> {
-  var runs = without_narrow(planner, scale, stages, deadband)
-  for at in 1..runs.size {
-    var up_to = runs[at - 1].up_to + deadband / 2
-    while plan_for(planner, runs[at - 1].running, scale.flow(up_to)) is none { up_to -= 1 }
-    runs[at - 1].up_to = up_to
-    runs[at].from = up_to - deadband
+pub fn sequence(planner: Planner, scale: Scale, table: [Stage], deadband: Int) -> List<ModelStage> {
+  var stages = without_narrow(planner, scale, table, deadband)
+  for at in 1..stages.size {
+    var up_to = stages[at - 1].up_to + deadband / 2
+    while plan_for(planner, stages[at - 1].running, scale.flow(up_to)) is none { up_to -= 1 }
+    stages[at - 1].up_to = up_to
+    stages[at].from = up_to - deadband
   }
 
-  runs
+  stages
 }
 
-// The run that the controller is in for a demand, and whether it waited there.
+// The stage that the controller is in for a demand, and whether it waited there.
 pub data Row { at: Int, has_waited: Bool }
 
-// 1 if the demand is above the run, -1 if it's below and there's a lower one, and otherwise 0.
-fn side_of(scale: Scale, runs: [Run], at: Int, demand: F64) -> Int {
-  if demand > scale.flow(runs[at].up_to) { return 1 }
-  if at > 0 and demand < scale.flow(runs[at].from) { -1 } else { 0 }
+// 1 if the demand is above the stage, -1 if it's below and there's a lower one, and otherwise 0.
+fn side_of(scale: Scale, stages: [ModelStage], at: Int, demand: F64) -> Int {
+  if demand > scale.flow(stages[at].up_to) { return 1 }
+  if at > 0 and demand < scale.flow(stages[at].from) { -1 } else { 0 }
 }
 
 // It keeps no count, and looks back over the rows instead.
 pub fn follow(
   planner: Planner,
   scale: Scale,
-  runs: [Run],
+  stages: [ModelStage],
   demands: [F64],
   delay: Int,
 ) -> List<Row> {
   var rows = List<Row>(), at = 0, moved_at = 0
   for i, demand in demands {
-    side = side_of(scale, runs, at, demand)
+    side = side_of(scale, stages, at, demand)
     is_due = i - delay > moved_at
-      and every k in i - delay..i { side_of(scale, runs, at, demands[k]) == side }
+      and every k in i - delay..i { side_of(scale, stages, at, demands[k]) == side }
     has_waited = side != 0
       and not is_due
       and i > 0
       and demand != 0.0
-      and (side < 0 or plan_for(planner, runs[at].running, demand) is not none)
+      and (side < 0 or plan_for(planner, stages[at].running, demand) is not none)
 
-    while not has_waited and side_of(scale, runs, at, demand) != 0 {
+    while not has_waited and side_of(scale, stages, at, demand) != 0 {
       at += side
       moved_at = i
     }

@@ -1,109 +1,111 @@
 // The controller's stages. They overlap by the deadband, so that a demand that wavers around a
 // switchover doesn't start and stop pumps.
-import ./bands { Band }
-import ./planner { Planner }
 import ./plan { Plan }
+import ./planner { Planner }
 import ./safety
+import ./stage_tops { StageTop }
 import ./staging { Scale, Stage }
 
-// A band, and the lowest step at which the controller stays in it.
-pub data Rung { first_step: Int, band: Band }
+// A stage of the sequence. It reaches down into the one below, so it has its own first step.
+pub data ControllerStage { first_step: Int, top: StageTop }
 
-// Each rung starts a whole deadband under the top of the one below.
-pub spec fn overlap_by(rungs: [Rung], deadband: Int) -> Bool {
-  every i in 1..rungs.size {
-    rungs[i].first_step == rungs[i - 1].band.last_step - deadband
-  }
+// Each stage starts a whole deadband under the top of the one below.
+pub spec fn overlap_by(stages: [ControllerStage], deadband: Int) -> Bool {
+  every i in 1..stages.size { stages[i].first_step == stages[i - 1].top.step - deadband }
 }
 
 // The stages that are left of the table, made to overlap. The deadband is in steps.
-pub fn rungs(planner: Planner, scale: Scale, stages: [Stage], deadband: Int) -> List<Rung> {
+pub fn stages(
+  planner: Planner,
+  scale: Scale,
+  table: [Stage],
+  deadband: Int,
+) -> List<ControllerStage> {
   require deadband > 0
-  proved require bands.is_table(stages, planner, scale)
+  proved require stage_tops.is_table(table, planner, scale)
 
   // They cover the table from its first step to its last, with no gap, and each goes higher.
   claim if result.size > 0 { result[0].first_step == 1 }
-  claim result.last()?.band.last_step == stages.last()?.last_step
+  claim result.last()?.top.step == table.last()?.last_step
   claim overlap_by(result, deadband)
-  claim every i in 1..result.size { result[i - 1].band.last_step < result[i].band.last_step }
-  claim every rung in result {
-    1 <= rung.first_step <= rung.band.last_step and rung.band.is_met(planner, scale)
+  claim every i in 1..result.size { result[i - 1].top.step < result[i].top.step }
+  claim every stage in result {
+    1 <= stage.first_step <= stage.top.step and stage.top.is_met(planner, scale)
   }
 
   // There's one for each stage that's left, with its pumps, and at most half the deadband higher.
-  spec kept = bands.without_narrow(planner, scale, stages, deadband)
-  claim result.size == kept.size and every i, rung in result {
-    rung.band.candidate == kept[i].candidate
-      and 0 <= rung.band.last_step - kept[i].last_step <= deadband / 2
+  spec kept = stage_tops.without_narrow(planner, scale, table, deadband)
+  claim result.size == kept.size and every i, stage in result {
+    stage.top.candidate == kept[i].candidate and 0 <= stage.top.step - kept[i].step <= deadband / 2
   }
 
-  wide = bands.without_narrow(planner, scale, stages, deadband)
-  var found = List<Rung>()
-  for at, band in wide {
-    invariant found.size == at and every i, rung in found {
-      rung.band.candidate == wide[i].candidate
-        and 0 <= rung.band.last_step - wide[i].last_step <= deadband / 2
+  wide = stage_tops.without_narrow(planner, scale, table, deadband)
+  var found = List<ControllerStage>()
+  for at, top in wide {
+    invariant found.size == at and every i, stage in found {
+      stage.top.candidate == wide[i].candidate
+        and 0 <= stage.top.step - wide[i].step <= deadband / 2
         and if i == wide.size - 1 {
-          rung.band.last_step == wide[i].last_step
+          stage.top.step == wide[i].step
         } else {
-          rung.band.last_step < wide[i + 1].last_step
+          stage.top.step < wide[i + 1].step
         }
     }
 
     rise = if at == wide.size - 1 { 0 } else { deadband / 2 }
-    found.push(Rung {
-      first_step: if found.last() is some(below) { below.band.last_step - deadband } else { 1 },
-      band: raised(planner, scale, band, band.last_step + rise),
+    found.push(ControllerStage {
+      first_step: if found.last() is some(below) { below.top.step - deadband } else { 1 },
+      top: raised(planner, scale, top, top.step + rise),
     })
   }
 
   found
 }
 
-// The band goes on as far as `most`, or the last step that its pumps can meet.
-fn raised(planner: Planner, scale: Scale, start: Band, most: Int) -> Band {
-  proved require start.is_met(planner, scale), start.last_step <= most
+// The stage goes on as far as `most`, or the last step that its pumps can meet.
+fn raised(planner: Planner, scale: Scale, start: StageTop, most: Int) -> StageTop {
+  proved require start.is_met(planner, scale), start.step <= most
   claim result.candidate == start.candidate
-  claim result.is_met(planner, scale) and start.last_step <= result.last_step <= most
-  claim every step in start.last_step + 1..=result.last_step {
-    start.up_to(planner, scale, step) is not none
-  }
+  claim result.is_met(planner, scale) and start.step <= result.step <= most
+  claim every step in start.step + 1..=result.step { start.up_to(planner, scale, step) is not none }
+  claim result.step == most or start.up_to(planner, scale, result.step + 1) is none
 
-  claim result.last_step == most or start.up_to(planner, scale, result.last_step + 1) is none
+  var top = start
+  while top.step < most { top = top.up_to(planner, scale, top.step + 1) else break }
 
-  var band = start
-  while band.last_step < most {
-    band = band.up_to(planner, scale, band.last_step + 1) else break
-  }
-
-  band
+  top
 }
 
-// A rung's pumps can deliver any flow up to its top, within their limits and with the standby off.
-pub proof fn every_flow_is_delivered(planner: Planner, scale: Scale, rung: Rung, flow: F64) {
-  require rung.band.is_met(planner, scale), flow <= scale.flow(rung.band.last_step)
+// A stage's pumps can deliver any flow up to its top, within their limits and with the standby off.
+pub proof fn every_flow_is_delivered(
+  planner: Planner,
+  scale: Scale,
+  stage: ControllerStage,
+  flow: F64,
+) {
+  require stage.top.is_met(planner, scale), flow <= scale.flow(stage.top.step)
   claim any plan: Plan {
-    plan.running == rung.band.last.running
+    plan.running == stage.top.plan.running
       and plan.flow >= flow
       and safety.is_sound(planner.station, plan.flow, plan)
       and safety.keeps_limits(planner.station, plan)
   }
 }
 
-// The rung with the plans for its two ends.
-pub fn Rung.stage(self, planner: Planner, scale: Scale) -> Stage {
-  claim result.first_step == @first_step and result.last_step == @band.last_step
-  claim if @band.is_met(planner, scale) {
-    result.first.running == @band.last.running
-      and result.last.running == @band.last.running
+// The stage as a table shows it, with the plans for its two ends.
+pub fn ControllerStage.with_plans(self, planner: Planner, scale: Scale) -> Stage {
+  claim result.first_step == @first_step and result.last_step == @top.step
+  claim if @top.is_met(planner, scale) {
+    result.first.running == @top.plan.running
+      and result.last.running == @top.plan.running
       and safety.is_sound(planner.station, scale.flow(@first_step), result.first)
-      and safety.is_sound(planner.station, scale.flow(@band.last_step), result.last)
+      and safety.is_sound(planner.station, scale.flow(@top.step), result.last)
   }
 
   Stage {
     first_step: @first_step,
-    last_step: @band.last_step,
-    first: @band.plan_for(planner, scale.flow(@first_step)),
-    last: @band.plan_for(planner, scale.flow(@band.last_step)),
+    last_step: @top.step,
+    first: @top.plan_for(planner, scale.flow(@first_step)),
+    last: @top.plan_for(planner, scale.flow(@top.step)),
   }
 }

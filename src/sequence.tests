@@ -1,19 +1,19 @@
-import ./controller_model { Run }
+import ./controller_model { ModelStage }
 import ./model
 import ./pump { Pump }
 import ./samples { DrawnStation, curved_pump, fixed_pump, level_station }
 import ./staging
 
-fn Rung.run(self) -> Run {
-  Run { from: @first_step, up_to: @band.last_step, running: @band.last.running }
+fn ControllerStage.as_model(self) -> ModelStage {
+  ModelStage { from: @first_step, up_to: @top.step, running: @top.plan.running }
 }
 
 // The steps are whole m³/h.
 fn ends(pumps: [Pump], standby: Size, deadband: Int) -> List<(Int, Int)> {
   planner = Planner(level_station(pumps, standby))
   scale = Scale(100.0, 3)
-  rungs(planner, scale, staging.stages(planner, scale), deadband)
-    .map(rung => (rung.first_step, rung.band.last_step))
+  stages(planner, scale, staging.stages(planner, scale), deadband)
+    .map(stage => (stage.first_step, stage.top.step))
 }
 
 test "an Up to rises by half the deadband, rounded down, but the last one stays" {
@@ -37,10 +37,10 @@ test "the sequence is the model's" (drawn: DrawnStation, part: u8) {
   set_time_limit(120s)
   planner = Planner(drawn.station())
   scale = Scale(planner.capacity(), 2)
-  stages = staging.stages(planner, scale)
+  table = staging.stages(planner, scale)
   deadband = 1 + Int(part) % 16
-  expect rungs(planner, scale, stages, deadband).map(rung => rung.run())
-    == controller_model.sequence(planner, scale, stages, deadband)
+  expect stages(planner, scale, table, deadband).map(stage => stage.as_model())
+    == controller_model.sequence(planner, scale, table, deadband)
 }
 
 test "every step of a stage is delivered, within the limits" (drawn: DrawnStation, part: u8) {
@@ -48,15 +48,15 @@ test "every step of a stage is delivered, within the limits" (drawn: DrawnStatio
   station = drawn.station()
   planner = Planner(station)
   scale = Scale(planner.capacity(), 2)
-  stages = staging.stages(planner, scale)
+  table = staging.stages(planner, scale)
   in_service = station.pumps.count(pump => not pump.is_out_of_service)
-  var top = 0
-  for rung in rungs(planner, scale, stages, 1 + Int(part) % 16) {
-    expect 1 <= rung.first_step <= top + 1 <= rung.band.last_step
-    top = rung.band.last_step
-    for step in rung.first_step..=top {
-      plan = rung.band.plan_for(planner, scale.flow(step))
-      expect plan.running == rung.band.last.running
+  var reached = 0
+  for stage in stages(planner, scale, table, 1 + Int(part) % 16) {
+    expect 1 <= stage.first_step <= reached + 1 <= stage.top.step
+    reached = stage.top.step
+    for step in stage.first_step..=reached {
+      plan = stage.top.plan_for(planner, scale.flow(step))
+      expect plan.running == stage.top.plan.running
       expect in_service - plan.running.size >= station.standby
 
       speeds = List.filled_by(plan.running.size, i => (plan.running[i], plan.duties[i].speed))
@@ -65,5 +65,5 @@ test "every step of a stage is delivered, within the limits" (drawn: DrawnStatio
     }
   }
 
-  expect top == (stages.last()?.last_step else 0)
+  expect reached == (table.last()?.last_step else 0)
 }

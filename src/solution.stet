@@ -1,12 +1,12 @@
 // Works out everything that the report says about a station and its demands.
 import ./advice { Advice, StageAdvice }
-import ./bands
 import ./controller { Response }
 import ./firm { Cover }
 import ./plan { Plan }
 import ./planner { Planner }
 import ./repeats
 import ./sequence
+import ./stage_tops
 import ./staging { Scale, Stage }
 import ./station { Station }
 
@@ -109,42 +109,47 @@ pub fn Solution.new(
 fn control_for(
   planner: Planner,
   scale: Scale,
-  stages: [Stage],
+  table: [Stage],
   answers: [Answer],
   deadband: F64?,
   delay: Size,
 ) -> Control? {
-  proved require bands.is_table(stages, planner, scale)
-  claim (result is none) == (stages.is_empty() or deadband is none)
+  proved require stage_tops.is_table(table, planner, scale)
+  claim (result is none) == (table.is_empty() or deadband is none)
   claim if result is some(control) { control.is_safe(planner.station, scale) }
   claim if result is some(control) { control.rows.size + control.passed_over == answers.size }
 
   // It has the sequence for no less than the deadband, and a row for each demand within the table.
   claim if result is some(control) and deadband is some(least) {
-    sequenced = sequence.rungs(planner, scale, stages, control.deadband_steps)
+    sequenced = sequence.stages(planner, scale, table, control.deadband_steps)
     flows = answers
-      .filter(answer => answer.demand <= scale.flow(stages[stages.size - 1].last_step))
+      .filter(answer => answer.demand <= scale.flow(table[table.size - 1].last_step))
       .map(answer => answer.demand)
     settled = controller.follow(planner, scale, sequenced, flows, delay)
     not (scale.flow(control.deadband_steps) < least)
       and control.delay == delay
       and control.stages.size == sequenced.size
-      and (every i, stage in control.stages { stage.is_for(sequenced[i].stage(planner, scale)) })
+      and (every i, stage in control.stages {
+        stage.is_for(sequenced[i].with_plans(planner, scale))
+      })
       and control.rows.size == flows.size
       and every i, row in control.rows {
         identical(row.demand, flows[i]) and identical(row.response, settled[i])
       }
   }
 
-  top = try stages.last()
+  top = try table.last()
   deadband_steps = scale.steps_to_reach(try deadband)
-  rungs = sequence.rungs(planner, scale, stages, deadband_steps)
+  stages = sequence.stages(planner, scale, table, deadband_steps)
   followed = answers.filter(answer => answer.demand <= scale.flow(top.last_step))
-  responses = controller.follow(planner, scale, rungs, followed.map(answer => answer.demand), delay)
+  responses =
+    controller.follow(planner, scale, stages, followed.map(answer => answer.demand), delay)
   Control {
     deadband_steps,
     delay,
-    stages: rungs.map(rung => StageAdvice(planner.station, scale, rung.stage(planner, scale))),
+    stages: stages.map(
+      stage => StageAdvice(planner.station, scale, stage.with_plans(planner, scale))
+    ),
     rows: List.filled_by(followed.size, i => control_row(followed[i], responses[i])),
     passed_over: answers.size - followed.size,
   }

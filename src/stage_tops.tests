@@ -23,7 +23,7 @@ fn after_dropping(pumps: [Pump], stages: Outline, deadband: Int) -> Outline {
     })
   }
 
-  without_narrow(planner, scale, made, deadband).map(band => (band.last_step, band.last.running))
+  without_narrow(planner, scale, made, deadband).map(top => (top.step, top.plan.running))
 }
 
 // These tie at every flow from 20 to 100 m³/h.
@@ -94,7 +94,7 @@ test "the stages that are left are the model's" (drawn: DrawnStation, part: u8) 
   scale = Scale(planner.capacity(), 2)
   stages = staging.stages(planner, scale)
   deadband = 1 + Int(part) % 16
-  expect without_narrow(planner, scale, stages, deadband).map(it => (it.last_step, it.last.running))
+  expect without_narrow(planner, scale, stages, deadband).map(top => (top.step, top.plan.running))
     == controller_model.without_narrow(planner, scale, stages, deadband)
       .map(it => (it.up_to, it.running))
 }
