@@ -1,8 +1,7 @@
 // The station's capacity, and what becomes of a flow that's above it.
 //
 // The search can find too little, through rounding or by missing a narrow range of flows. So a flow
-// within the capacity that it found is met, but a flow above it has to be tried before it's
-// refused.
+// within the capacity that it found is met, but one above it has to be tried before it's refused.
 part of planner
 
 import ./repeats
