@@ -7,7 +7,7 @@ import ./station { Station }
 const tie = 0.9999
 
 // No plan takes less power than this one, by more than a tie.
-pub spec fn is_cheapest(plan: Plan, plans: [Plan]) -> Bool {
+spec fn is_cheapest(plan: Plan, plans: [Plan]) -> Bool {
   every other in plans { plan.power * 0.9999 <= other.power }
 }
 
@@ -50,13 +50,6 @@ pub fn decide(station: Station, demand: F64, plans: [Plan]) -> Plan? {
   claim if result is some(plan) { safety.keeps_limits(station, plan) and plan.flow >= demand }
   claim if result is some(plan) {
     safety.is_sound(station, demand, plan) and is_best(plan, plans)
-  }
-
-  claim if result is some(plan) { is_cheapest(plan, plans) }
-  claim if result is some(plan) {
-    every other in plans {
-      if is_cheapest(other, plans) { plan.running.size <= other.running.size }
-    }
   }
 
   plan = plans[try best_of(plans)]

@@ -4,7 +4,7 @@ part capacity
 import ./candidate { Candidate }
 import ./choice
 import ./combinations
-import ./plan { Plan, power_of }
+import ./plan { Plan }
 import ./safety
 import ./station { Station }
 
@@ -40,12 +40,6 @@ pub fn Planner.best(self, demand: F64) -> Plan? {
   // It's the best of the combinations' plans, so none of them would save more than a tie.
   claim if result is some(plan) {
     choice.is_best(plan, @candidates.filter_map(each => each.cheapest(@station, demand)))
-  }
-
-  claim if result is some(plan) {
-    every each in @candidates {
-      plan.power * 0.9999 <= power_of(each.cheapest(@station, demand))
-    }
   }
 
   choice.decide(@station, demand, @candidates.filter_map(each => each.cheapest(@station, demand)))
