@@ -11,7 +11,7 @@ type Knot { flow: F64, value: F64, slope: F64 }
 
 pub type Curve { knots: List<Knot> } where knots.size >= 2
 
-pub fn flows_rise(points: [Point]) -> Bool {
+pub fn flows_rise<Flow: Ordered, Value>(points: [(Flow, Value)]) -> Bool {
   every i in 1..points.size { points[i - 1].0 < points[i].0 }
 }
 

@@ -7,25 +7,24 @@ import ./station { Station }
 
 type Amount = F64 where is_in_range(it), "must be 0, or from 0.000001 to 1000000000"
 
-// The same for a number whose 0 is refused by a later rule, so this message mustn't offer it.
-type Magnitude = F64 where is_in_range(it), "must be from 0.000001 to 1000000000"
-type PositiveAmount = Magnitude where it > 0.0, "must be above 0"
+type PositiveAmount = F64
+  where it != 0.0, "must be above 0", is_in_range(it), "must be from 0.000001 to 1000000000"
+
+// A head of 0 gets past this, and is refused with the rest of its curve. So 0 isn't offered.
+type Head = F64 where is_in_range(it), "must be from 0.000001 to 1000000000"
+
 type Name = Text where is_printable(it), "can't be blank or have control characters"
 
-type Pair = (Amount, Amount)
-type Points = List<Pair> where flows_rise(plain(it)), "must be in order of rising flow"
-type HeadPair = (Amount, Magnitude)
+type Points<Value> = List<(Amount, Value)> where flows_rise(it), "must be in order of rising flow"
+type PumpPoints<Value> = Points<Value> where it.size >= 2, "needs at least two points"
 
-type HeadPoints = List<HeadPair>
-  where flows_rise(plain_heads(it)), "must be in order of rising flow",
-    it.size >= 2, "needs at least two points",
-    is_head_curve(it), "must fall from each point to the next, and stay above 0"
+type HeadPoints = PumpPoints<Head>
+  where is_head_curve(it), "must fall from each point to the next, and stay above 0"
 
-type EfficiencyPoints = Points
-  where it.size >= 2, "needs at least two points",
-    is_efficiency_curve(it), "must be in percent, up to 100, and can only be 0 at no flow"
+type EfficiencyPoints = PumpPoints<Amount>
+  where is_efficiency_curve(it), "must be in percent, up to 100, and can only be 0 at no flow"
 
-type FrictionPoints = Points
+type FrictionPoints = Points<Amount>
   where is_friction_curve(it), "needs a flow above 0, must be 0 at no flow, and can't fall"
 
 // The limits on `max` catch a speed that's given as a fraction or in rpm.
@@ -60,18 +59,18 @@ fn is_printable(name: Str) -> Bool {
 }
 
 // A head that rose with the flow would give a pump two flows at one pressure.
-fn is_head_curve(points: [HeadPair]) -> Bool {
+fn is_head_curve(points: [(Amount, Head)]) -> Bool {
   points.all(((_, head)) => head > 0.0)
     and every i in 1..points.size { points[i].1 < points[i - 1].1 }
 }
 
 // A curve that never passes 1 was written in fractions.
-fn is_efficiency_curve(points: [Pair]) -> Bool {
+fn is_efficiency_curve(points: [(Amount, Amount)]) -> Bool {
   points.any(((_, percent)) => percent > 1.0)
     and points.all(((flow, percent)) => percent <= 100.0 and (percent > 0.0 or flow == 0.0))
 }
 
-fn is_friction_curve(points: [Pair]) -> Bool {
+fn is_friction_curve(points: [(Amount, Amount)]) -> Bool {
   points.any(((flow, _)) => flow > 0.0)
     and points.all(((flow, loss)) => flow > 0.0 or loss == 0.0)
     and every i in 1..points.size { points[i].1 >= points[i - 1].1 }
@@ -110,7 +109,7 @@ pub fn parse(source: [u8]) -> Request {
       pumps,
       standby: file.standby,
       lift: file.lift,
-      friction: plain(file.friction),
+      friction: file.friction.map(point => Point(point)),
     },
     // JSON can write -0.
     demands: file.demands.map(demand => demand.abs()),
@@ -119,15 +118,11 @@ pub fn parse(source: [u8]) -> Request {
   }
 }
 
-fn plain(points: [Pair]) -> List<Point> { points.map(((flow, value)) => (flow, value)) }
-
-fn plain_heads(points: [HeadPair]) -> List<Point> { points.map(((flow, head)) => (flow, head)) }
-
 fn PumpEntry.to_pump(self) -> Pump {
   pump = Pump {
     name: @name,
-    head: Curve.through(plain_heads(@head)),
-    efficiency: Curve.through(plain(@efficiency)),
+    head: Curve.through(@head.map(point => Point(point))),
+    efficiency: Curve.through(@efficiency.map(point => Point(point))),
     min_flow: @min_flow,
     min_speed: @speed.min,
     max_speed: @speed.max,
