@@ -2,6 +2,7 @@ import ./curve { Curve }
 import ./model
 import ./plan { for_flow }
 import ./planner { Planner }
+import ./printout { Instruction, PrintedStage, Printout, number }
 import ./pump { Pump }
 import ./samples {
   DrawnStation, adjustable_pump, curved_pump, fixed_pump, is_near, level_station, tight_station,
@@ -25,70 +26,8 @@ test "a figure gets the fewest extra places that show three digits once it's rou
 
 // The tests below read the printed text as an operator would, and set the model to what it says.
 
-// A flow that's promised, the pumps and speeds for it, and the delivery and power that are stated.
-data Instruction { flow: F64, speeds: List<(Int, F64)>, delivered: Text, power: Text }
-
-data Printout { stages: List<(Instruction, Instruction)>, met: List<Instruction>, unmet: List<F64> }
-
-fn number(word: Str) -> F64 {
-  word.trim_suffix(",").to_float() else panic("{word} isn't a number")
-}
-
-// Reads "1 to 2", or "1" for both ends, and moves past it.
-fn read_span(words: [Str], edit at: Int) -> (Text, Text) {
-  size = if words.get(at + 1) == "to" { 3 } else { 1 }
-  at += size
-  (words[at - size], words[at - 1])
-}
-
-fn position_of(station: Station, name: Str) -> Int {
-  station.pumps.find_where(pump => pump.name == name) else panic("there's no pump {name}")
-}
-
-fn read_stage(station: Station, words: [Str]) -> (Instruction, Instruction) {
-  var at = 3
-  flows = read_span(words, edit at)
-  powers = read_span(words, edit at)
-  var first = Instruction {
-    flow: number(words[1]),
-    speeds: [],
-    delivered: flows.0,
-    power: powers.0,
-  }
-
-  var last = Instruction { flow: number(words[2]), speeds: [], delivered: flows.1, power: powers.1 }
-  while at < words.size {
-    pump = position_of(station, words[at])
-    at += 1
-    speeds = read_span(words, edit at)
-    first.speeds.push((pump, number(speeds.0)))
-    last.speeds.push((pump, number(speeds.1)))
-  }
-
-  (first, last)
-}
-
-fn read_printout(station: Station, text: Str) -> Printout {
-  var printout = Printout { stages: [], met: [], unmet: [] }, is_past_stages = false
-  for line in text.lines() {
-    words = line.words().list()
-    if words.first() == "Demands" { is_past_stages = true }
-    if not is_past_stages {
-      if words.first()?.to_int() is not none { printout.stages.push(read_stage(station, words)) }
-    } else if words.get(1) == "m³/h:" {
-      printout.unmet.push(number(words[0]))
-    } else {
-      if words.first()?.to_float() is some(flow) {
-        printout.met.push(Instruction { flow, speeds: [], delivered: words[1], power: words[3] })
-      }
-
-      at = words.find_where(word => station.pumps.any(pump => pump.name == word)) else continue
-      edit latest = printout.met.last() else panic("a pump's row comes after its demand")
-      latest.speeds.push((position_of(station, words[at]), number(words[at + 1])))
-    }
-  }
-
-  printout
+fn printout_of(solution: Solution) -> Printout {
+  Printout.read(solution.station, text_for(solution))
 }
 
 fn expect_safe_and_enough(station: Station, told: Instruction) {
@@ -111,28 +50,35 @@ fn expect_as_stated(actual: F64, stated: Str) {
   expect (actual - number(stated)).abs() <= 0.005 * actual + min(half_a_digit, 0.0051 * actual)
 }
 
+fn expect_safe_at_both_ends(station: Station, stages: [PrintedStage]) {
+  for stage in stages {
+    expect_safe_and_enough(station, stage.first)
+    expect_safe_and_enough(station, stage.last)
+  }
+}
+
 fn expect_a_true_report(station: Station, demands: [F64], solution: Solution) {
-  printout = read_printout(station, text_for(solution))
+  printout = printout_of(solution)
+  stages = printout.table.rows
+  expect_safe_at_both_ends(station, stages)
   var top = 0.0
-  for (first, last) in printout.stages {
-    expect is_near(first.flow - top, printout.stages[0].0.flow)
-    expect_safe_and_enough(station, first)
-    expect_safe_and_enough(station, last)
-    top = last.flow
+  for stage in stages {
+    expect is_near(stage.first.flow - top, stages[0].first.flow)
+    top = stage.last.flow
   }
 
-  for told in printout.met {
-    expect_safe_and_enough(station, told)
-    for (first, last) in printout.stages {
-      if first.flow <= told.flow <= last.flow {
-        expect told.speeds.map(each => each.0) == first.speeds.map(each => each.0)
+  for row in printout.met.rows {
+    expect_safe_and_enough(station, row.told)
+    for stage in stages {
+      if stage.first.flow <= row.told.flow <= stage.last.flow {
+        expect row.told.pumps() == stage.first.pumps()
       }
     }
   }
 
-  expect printout.met.map(told => told.flow) == demands.filter(demand => demand <= top)
-  expect printout.unmet == demands.filter(demand => demand > top)
-  expect solution.has_unmet_demand() == not printout.unmet.is_empty()
+  expect printout.met.rows.map(row => row.told.flow) == demands.filter(demand => demand <= top)
+  expect printout.unmet.rows.map(row => row.demand) == demands.filter(demand => demand > top)
+  expect solution.has_unmet_demand() == not printout.unmet.rows.is_empty()
 }
 
 test "the speeds printed for a pump at its minimum flow keep it there" {
@@ -153,20 +99,22 @@ test "every printed speed is safe, and does what's said" (drawn: DrawnStation, p
 }
 
 // The pump delivers from 20.04 to 99.95 m³/h, and the table goes up to 99.9.
-fn lines_for(demands: [F64]) -> List<Text> {
+fn printout_between_steps(demands: [F64]) -> Printout {
   pump = Pump { ..adjustable_pump("A"), min_flow: 20.04 }
-  text = text_for(Solution(Station { ..level_station([pump]), lift: 40.01 }, demands, 3))
-  text.lines().map(line => line.words().list().join(" "))
+  printout_of(Solution(Station { ..level_station([pump]), lift: 40.01 }, demands, 3))
 }
 
+fn Printout.met_lines(self) -> List<Text> { @met.rows.flat_map(row => row.lines) }
+
 test "a flow isn't rounded to below its demand or its pump's minimum" {
-  expect lines_for([80.04]).last() == "80.04 80.04 40.01 10.90 A 96.09 80.0 80.0 10.90"
-  expect lines_for([5.0]).last() == "5 20.0 40.01 2.73 A 85.07 20.04 80.0 2.73"
+  expect printout_between_steps([80.04]).met_lines()
+    == ["80.04 80.04 40.01 10.90 A 96.09 80.0 80.0 10.90"]
+  expect printout_between_steps([5.0]).met_lines() == ["5 20.0 40.01 2.73 A 85.07 20.04 80.0 2.73"]
 }
 
 test "the station isn't said to stop short of a demand that it meets" {
-  expect lines_for([99.94, 100.0]).last()
-    == "100 m³/h: the allowed combinations reach only 99.94 m³/h"
+  expect printout_between_steps([99.94, 100.0]).unmet.notes
+    == "100 m³/h: the allowed combinations reach only 99.94 m³/h\n"
 }
 
 test "no printed flow is under what it has to reach" (drawn: DrawnStation, parts: [u8; 4]) {
@@ -176,32 +124,30 @@ test "no printed flow is under what it has to reach" (drawn: DrawnStation, parts
   capacity = Planner(station).capacity()
   demands = parts.map(part => capacity * (F64(part) / 255.0)) + [capacity, capacity + 1.0]
 
-  text = text_for(Solution(station, demands, 1))
-  answers = text.cut_text("\nDemands\n").1 else panic("the capacity is met")
-  for line in answers.lines() {
-    words = line.words().list()
-    if line.contains("reach only") { expect number(words[words.size - 2]) >= capacity }
-    at = words.find_where(word => station.pumps.any(pump => pump.name == word)) else continue
-    expect number(words[at + 2]) >= station.pumps[position_of(station, words[at])].min_flow
-    if at > 0 { expect number(words[1]) >= number(words[0]) }
+  printout = printout_of(Solution(station, demands, 1))
+  expect not printout.met.rows.is_empty()
+  for row in printout.met.rows {
+    expect number(row.told.delivered) >= row.told.flow
+    for pump in row.pumps { expect number(pump.flow) >= station.pumps[pump.at].min_flow }
   }
+
+  for reach in printout.unmet.rows.filter_map(row => row.reach) { expect reach >= capacity }
 }
 
 test "each end of a stage delivers what a demand of that flow does" (drawn: DrawnStation) {
   set_time_limit(120s)
   station = drawn.station()
   var ends = List<Instruction>()
-  for (first, last) in read_printout(station, text_for(Solution(station, [], 2))).stages {
-    ends += [first, last]
+  for stage in printout_of(Solution(station, [], 2)).table.rows {
+    ends += [stage.first, stage.last]
   }
 
-  met = read_printout(station, text_for(Solution(station, ends.map(told => told.flow), 2))).met
-  expect met.map(told => told.delivered) == ends.map(told => told.delivered)
+  met = printout_of(Solution(station, ends.map(told => told.flow), 2)).met.rows
+  expect met.map(row => row.told.delivered) == ends.map(told => told.delivered)
 }
 
 fn firm_lines_for(station: Station, demands: [F64], table_digits: Int) -> List<Text> {
-  text = text_for(Solution(station, demands, table_digits))
-  text.lines().filter(line => line.lower_ascii().contains("firm")).map(line => "{line}")
+  printout_of(Solution(station, demands, table_digits)).table.notes.lines().map(line => "{line}")
 }
 
 test "the largest firm demand stands in for the step, and only met demands are listed" {
@@ -218,27 +164,23 @@ test "a firm demand that's on the step is written as the table writes it" {
   expect firm_lines_for(station, [100.0], 4) == ["Firm capacity: 100.0 m³/h, without A"]
 }
 
-// The words of each line that starts with a number.
-fn rows_of(section: Str) -> List<List<Text>> {
-  section.lines()
-    .map(line => line.words().list().map(word => "{word}"))
-    .filter(words => words.first()?.to_float() is not none)
+// Each of the controller's rows is safe and enough, and runs the pumps of the stage that it shows.
+fn expect_true_controller_rows(station: Station, printout: Printout) {
+  for row in printout.followed.rows {
+    expect_safe_and_enough(station, row.told)
+    stage = printout.sequence.rows[row.at]
+    expect row.told.pumps() == if row.told.flow == 0.0 { [] } else { stage.first.pumps() }
+  }
 }
 
-fn read_control_row(station: Station, words: [Text]) -> Instruction {
-  var told = Instruction {
-    flow: number(words[0]),
-    speeds: [],
-    delivered: words[2],
-    power: words[3],
-  }
-
-  for at in 5..words.size by 2 {
-    told.speeds.push((position_of(station, words[at - 1]), number(words[at])))
-  }
-
-  told
+fn Printout.rows_outside_their_stage(self) -> Int {
+  @followed.rows.count(row => {
+    stage = @sequence.rows[row.at]
+    (row.at > 0 and row.told.flow < stage.first.flow) or row.told.flow > stage.last.flow
+  })
 }
+
+fn Printout.followed_demands(self) -> List<F64> { @followed.rows.map(row => row.told.flow) }
 
 test "the controller's sections only add to the report, and are safe" (
   drawn: DrawnStation,
@@ -248,33 +190,21 @@ test "the controller's sections only add to the report, and are safe" (
   station = drawn.station()
   capacity = Planner(station).capacity()
   demands = parts.map(part => capacity * (F64(part) / 250.0))
-  usual = text_for(Solution(station, demands, 2))
-  text = text_for(Solution(station, demands, 2, 0.01 + capacity * F64(parts[0] % 16) / 50.0))
-  added = text.strip_prefix(usual) else panic("the rest of the report changed")
-  top = read_printout(station, usual).stages.last()?.1.flow else 0.0
-  expect added.is_empty() == (top == 0.0)
-  if added.is_empty() { return }
+  deadband = 0.01 + capacity * F64(parts[0] % 16) / 50.0
+  usual = printout_of(Solution(station, demands, 2))
+  printout = printout_of(Solution(station, demands, 2, deadband))
+  expect (printout.table, printout.met, printout.unmet) == (usual.table, usual.met, usual.unmet)
 
-  (listed, followed) = added.cut_text("The controller, following the demands")
-  stages = read_printout(station, listed).stages
-  expect stages.last()?.1.flow == top
-  for (first, last) in stages {
-    expect_safe_and_enough(station, first)
-    expect_safe_and_enough(station, last)
-  }
+  top = usual.top()
+  expect printout.sequence.text.is_empty() == (top == 0.0)
+  expect printout.followed.text.is_empty() == (top == 0.0)
+  if top == 0.0 { return }
 
-  rows = rows_of(followed else "")
-  expect rows.map(words => number(words[0])) == demands.filter(demand => demand <= top)
-  expect followed is not none
-  for words in rows {
-    told = read_control_row(station, words)
-    expect_safe_and_enough(station, told)
-    at = (words[1].to_int() else panic("it's a stage's number")) - 1
-    (first, last) = stages[at]
-    expect (at == 0 or first.flow <= told.flow) and told.flow <= last.flow
-    expect told.speeds.map(each => each.0)
-      == if told.flow == 0.0 { [] } else { first.speeds.map(each => each.0) }
-  }
+  expect printout.sequence.rows.last()?.last.flow == top
+  expect_safe_at_both_ends(station, printout.sequence.rows)
+  expect printout.followed_demands() == demands.filter(demand => demand <= top)
+  expect_true_controller_rows(station, printout)
+  expect printout.rows_outside_their_stage() == 0
 }
 
 test "a delay changes only the last section, and its rows are safe and enough" (
@@ -287,32 +217,18 @@ test "a delay changes only the last section, and its rows are safe and enough" (
   demands = parts.map(part => capacity * (F64(part) / 250.0))
   deadband = 0.01 + capacity * F64(parts[0] % 8) / 100.0
   delay = 1 + Int(parts[1]) % 3
-  heading = "The controller, following the demands"
-  usual = text_for(Solution(station, demands, 2, deadband))
-  text = text_for(Solution(station, demands, 2, deadband, delay))
-  (listed, followed) = text.cut_text(heading)
-  expect listed == usual.cut_text(heading).0 and (followed is none) == not usual.contains(heading)
+  usual = printout_of(Solution(station, demands, 2, deadband))
+  delayed = printout_of(Solution(station, demands, 2, deadband, delay))
+  expect Printout { ..delayed, followed: usual.followed } == usual
+  expect delayed.followed_demands() == usual.followed_demands()
+  expect_true_controller_rows(station, delayed)
 
   // A row is outside the stage that it shows only if it waited.
-  stages = read_printout(station, listed.cut_text("Controller sequence").1 else return).stages
-  rows = rows_of(followed else return)
-  expect rows.map(words => words[0])
-    == rows_of(usual.cut_text(heading).1 else "").map(words => words[0])
-  var waited = 0
-  for words in rows {
-    told = read_control_row(station, words)
-    expect_safe_and_enough(station, told)
-    at = (words[1].to_int() else panic("it's a stage's number")) - 1
-    (first, last) = stages[at]
-    if (at > 0 and told.flow < first.flow) or told.flow > last.flow { waited += 1 }
-    expect told.speeds.map(each => each.0)
-      == if told.flow == 0.0 { [] } else { first.speeds.map(each => each.0) }
-  }
-
-  if rows.is_empty() {
-    expect text == usual
+  if delayed.followed.rows.is_empty() {
+    expect delayed == usual
   } else {
-    expect text.ends_with("cheapest plans\nRows that waited: {waited}, with a delay of {delay}\n")
+    line = "Rows that waited: {delayed.rows_outside_their_stage()}, with a delay of {delay}\n"
+    expect delayed.followed.notes.ends_with("cheapest plans\n{line}")
   }
 }
 
@@ -325,31 +241,34 @@ test "with a deadband and stages, each demand has a row or is counted" (
   station = drawn.station()
   capacity = Planner(station).capacity()
   demands = picks.map(pick => capacity * [2.0, 1.0, 0.5, 0.0][pick % 4])
-  text = text_for(Solution(station, demands, 2, 5.0, delay % 2))
-  last_stage = rows_of(text.cut_text("\nDemands").0).last() else return
-  top = last_stage[2]
+  printout = printout_of(Solution(station, demands, 2, 5.0, delay % 2))
+  top = printout.table.rows.last()?.up_to else return
 
-  followed = text.cut_text("following the demands\n\n").1 else panic("there are demands")
-  rows = rows_of(followed)
-  expect rows.map(words => number(words[0])) == demands.filter(demand => demand <= number(top))
-  line = "Demands passed over: {demands.size - rows.size}, above {top} m³/h\n"
-  if rows.is_empty() {
-    expect followed == line
+  followed = printout.followed_demands()
+  expect followed == demands.filter(demand => demand <= number(top))
+  line = "Demands passed over: {demands.size - followed.size}, above {top} m³/h\n"
+  if followed.is_empty() {
+    expect printout.followed.text == "\nThe controller, following the demands\n\n{line}"
   } else {
-    expect followed.contains("\n\n{if rows.size < demands.size { line } else { "" }}Pump starts")
+    expect printout.followed.notes.starts_with(
+      "{if followed.size < demands.size { line } else { "" }}Pump starts"
+    )
   }
 }
 
 test "the controller passes over a demand above the table, even one that's met" {
   station = Station { ..level_station([adjustable_pump("A")]), lift: 40.01 }
-  text = text_for(Solution(station, [50.0, 99.94, 99.9], 3, 5.0))
-  without = text_for(Solution(station, [50.0, 99.9], 3, 5.0))
-  expect rows_of(text).count(words => words[0] == "99.94") == 1
+  printout = printout_of(Solution(station, [50.0, 99.94, 99.9], 3, 5.0))
+  without = printout_of(Solution(station, [50.0, 99.9], 3, 5.0))
   line = "Demands passed over: 1, above 99.9 m³/h\n"
-  expect text.cut_text("Controller sequence").1
-    == without.replace("Pump starts", line + "Pump starts").cut_text("Controller sequence").1
-  expect text_for(Solution(station, [99.94], 3, 5.0)).ends_with("following the demands\n\n{line}")
-  expect not text_for(Solution(station, [], 3, 5.0)).contains("following")
+  expect printout.met.rows.map(row => row.told.flow) == [50.0, 99.94, 99.9]
+  expect printout.sequence == without.sequence
+  expect printout.followed.text
+    == without.followed.text.replace("Pump starts", line + "Pump starts")
+
+  alone = printout_of(Solution(station, [99.94], 3, 5.0)).followed
+  expect alone.text == "\nThe controller, following the demands\n\n{line}"
+  expect printout_of(Solution(station, [], 3, 5.0)).followed.text.is_empty()
 }
 
 test "with no demands to follow, a delay adds no line" {
@@ -386,16 +305,10 @@ test "a demand that's met in a range too narrow to find has a stage, and serves 
   expect Planner(station).capacity() == 0.0
 
   demands = [140.0, flow, 0.0, 1e-6]
-  printout = read_printout(station, text_for(Solution(station, demands)))
-  expect printout.met.map(told => told.flow) == demands
-  expect printout.stages.size == 1
-  for told in printout.met { expect_safe_and_enough(station, told) }
-}
-
-// The lines of the Demands table, without its heading.
-fn demand_lines(text: Str) -> List<Text> {
-  table = text.cut_text("\nDemands\n\n").1 else return []
-  table.cut_text("\n\n").0.lines()[2..].map(line => line.words().list().join(" "))
+  printout = printout_of(Solution(station, demands))
+  expect printout.met.rows.map(row => row.told.flow) == demands
+  expect printout.table.rows.size == 1
+  for row in printout.met.rows { expect_safe_and_enough(station, row.told) }
 }
 
 test "a repeated flow gets the rows that it would alone" (drawn: DrawnStation, picks: [u8; 12]) {
@@ -403,9 +316,9 @@ test "a repeated flow gets the rows that it would alone" (drawn: DrawnStation, p
   station = drawn.station()
   capacity = Planner(station).capacity()
   flows = [0.0, capacity / 3.0, capacity / 3.0 + 1e-9, capacity, capacity + 1.0]
-  alone = flows.map(flow => demand_lines(text_for(Solution(station, [flow], 1))))
+  alone = flows.map(flow => printout_of(Solution(station, [flow], 1)).met_lines())
   log = picks.map(pick => flows[pick % 5])
-  expect demand_lines(text_for(Solution(station, log, 1)))
+  expect printout_of(Solution(station, log, 1)).met_lines()
     == picks.flat_map(pick => alone[pick % 5])
 }
 
@@ -417,44 +330,13 @@ fn resized(pump: Pump, factor: F64) -> Pump {
   Pump { ..pump, head, efficiency, min_flow: pump.min_flow * factor }
 }
 
-// Each power and flow in the report's text, with the figure that it stands for.
-fn printed_figures(solution: Solution) -> List<(Text, F64)> {
-  control = solution.control else return []
-  (cheapest, some(controlled)) =
-    text_for(solution).cut_text("Controller sequence") else panic("it has one")
-  var found = List<(Text, F64)>()
-  for (section, rows) in [
-    (cheapest, solution.stages),
-    (controlled.cut_text("following").0, control.stages),
-  ] {
-    for i, (first, last) in read_printout(solution.station, section).stages {
-      for (told, plan) in [(first, rows[i].first.plan), (last, rows[i].last.plan)] {
-        found += [(told.delivered, plan.flow), (told.power, plan.power)]
-      }
-    }
-  }
+fn expect_within_half_a_percent(printed: Str, actual: F64) {
+  expect (number(printed) - actual).abs() <= 0.0051 * actual
+}
 
-  var lines = demand_lines(cheapest).reversed()
-  for plan in solution.answers.filter_map(answer => answer.advice?.plan) {
-    for i, duty in plan.duties {
-      line = lines.pop() else panic("each running pump has a row")
-      words = line.words().list()
-      if i == 0 { found += [(words[1], plan.flow), (words[3], plan.power)] }
-      found += [(words[words.size - 3], duty.flow), (words[words.size - 1], duty.power)]
-    }
-  }
-
-  for i, words in rows_of(controlled.cut_text("following").1 else "") {
-    plan = control.rows[i].response.advice.plan
-    found += [(words[2], plan.flow), (words[3], plan.power)]
-  }
-
-  words = (controlled.cut_text("Average power:").1 else return found).words().list()
-  count = F64(control.rows.size)
-  found + [
-    (words[0], control.rows.sum(row => F64(row.response.advice.plan.power)) / count),
-    (words[3], control.rows.sum(row => F64(row.cheapest.power)) / count),
-  ]
+fn expect_figures_of(plan: Plan, told: Instruction) {
+  expect_within_half_a_percent(told.delivered, plan.flow)
+  expect_within_half_a_percent(told.power, plan.power)
 }
 
 test "no power or flow is printed more than about 0.5% off, whatever the pumps' sizes" (
@@ -467,7 +349,34 @@ test "no power or flow is printed more than about 0.5% off, whatever the pumps' 
   for at, edit pump in station.pumps { pump = resized(pump, (0.1).powi(sizes[at] % 5)) }
   capacity = Planner(station).capacity()
   demands = parts.map(part => capacity * (0.96).powi(part))
-  for (printed, actual) in printed_figures(Solution(station, demands, 2, capacity / 20.0 + 1e-6)) {
-    expect (number(printed) - actual).abs() <= 0.0051 * actual
+  solution = Solution(station, demands, 2, capacity / 20.0 + 1e-6)
+  control = solution.control else return
+  printout = printout_of(solution)
+
+  stages = solution.stages + control.stages
+  for i, printed in printout.table.rows + printout.sequence.rows {
+    expect_figures_of(stages[i].first.plan, printed.first)
+    expect_figures_of(stages[i].last.plan, printed.last)
   }
+
+  for i, plan in solution.answers.filter_map(answer => answer.advice?.plan) {
+    row = printout.met.rows[i]
+    expect_figures_of(plan, row.told)
+    for k, duty in plan.duties {
+      expect_within_half_a_percent(row.pumps[k].flow, duty.flow)
+      expect_within_half_a_percent(row.pumps[k].power, duty.power)
+    }
+  }
+
+  for i, row in printout.followed.rows {
+    expect_figures_of(control.rows[i].response.advice.plan, row.told)
+  }
+
+  (average, least) = printout.averages() else return
+  count = F64(control.rows.size)
+  expect_within_half_a_percent(
+    average,
+    control.rows.sum(row => F64(row.response.advice.plan.power)) / count,
+  )
+  expect_within_half_a_percent(least, control.rows.sum(row => F64(row.cheapest.power)) / count)
 }
