@@ -1,20 +1,19 @@
 import random
 import ./controller_model { Row }
-import ./samples { DrawnStation, curved_pump, fixed_pump, level_station }
+import ./samples { DrawnStation, Staged, curved_pump, fixed_pump, level_station }
 import ./sequence
-import ./staging
+import ./station { Station }
+
+// The steps, and so the deadband, are whole m³/h.
+fn follow_at(station: Station, deadband: Int, demands: [F64], delay: Size) -> List<Response> {
+  Staged { planner, scale, table } = Staged(station, 3)
+  follow(planner, scale, sequence.stages(planner, scale, table, deadband), demands, delay)
+}
 
 // The stages are 1 to 100, 70 to 200 and 170 to 300 m³/h, with one, two and three pumps.
 fn responses_to(demands: [F64], delay: Size = 0) -> List<Response> {
-  planner = Planner(level_station([fixed_pump("A"), fixed_pump("B"), fixed_pump("C")]))
-  scale = Scale(100.0, 3)
-  follow(
-    planner,
-    scale,
-    sequence.stages(planner, scale, staging.stages(planner, scale), 30),
-    demands,
-    delay,
-  )
+  station = level_station([fixed_pump("A"), fixed_pump("B"), fixed_pump("C")])
+  follow_at(station, 30, demands, delay)
 }
 
 fn stages_for(demands: [F64]) -> List<Int> { responses_to(demands).map(each => each.at + 1) }
@@ -74,10 +73,7 @@ fn with_headroom(demands: [F64], delay: Size) -> List<Response> {
     curved_pump("M", 120.0, 65.0),
     curved_pump("L", 240.0, 95.0),
   ]
-  planner = Planner(level_station(pumps, 2))
-  scale = Scale(100.0, 3)
-  stages = sequence.stages(planner, scale, staging.stages(planner, scale), 4)
-  follow(planner, scale, stages, demands, delay)
+  follow_at(level_station(pumps, 2), 4, demands, delay)
 }
 
 test "above its stage, it waits for just the demands that its pumps can meet" {
@@ -94,9 +90,7 @@ test "a row that's outside on the other side is the first of a new count" {
 
 test "it follows the demands as the model does" (drawn: DrawnStation, part: u8, seed: u16) {
   set_time_limit(120s)
-  planner = Planner(drawn.station())
-  scale = Scale(planner.capacity(), 2)
-  table = staging.stages(planner, scale)
+  Staged { planner, scale, table } = Staged(drawn.station(), 2)
   top = table.last()?.last_step else return
   deadband = 1 + Int(part) % 8
   stages = sequence.stages(planner, scale, table, deadband)
@@ -118,9 +112,7 @@ test "it follows the demands as the model does" (drawn: DrawnStation, part: u8, 
 
 test "it turns back only after more than the deadband" (drawn: DrawnStation, part: u8, seed: u16) {
   set_time_limit(120s)
-  planner = Planner(drawn.station())
-  scale = Scale(planner.capacity(), 2)
-  table = staging.stages(planner, scale)
+  Staged { planner, scale, table } = Staged(drawn.station(), 2)
   top = table.last()?.last_step else return
   deadband = 1 + Int(part) % 16
 

@@ -1,20 +1,10 @@
 import ./pump { Pump }
-import ./samples { DrawnStation, adjustable_pump, curved_pump, fixed_pump, level_station }
-import ./staging
+import ./samples { DrawnStation, Staged, adjustable_pump, curved_pump, fixed_pump, level_station }
 import ./station { Station }
 
-fn top_step(planner: Planner, scale: Scale) -> Int {
-  staging.stages(planner, scale).last()?.last_step else 0
-}
-
-fn cover_of(station: Station, demands: [F64], digits: Int = 3) -> Cover {
-  planner = Planner(station)
-  scale = Scale(planner.capacity(), digits)
-  cover(planner, scale, top_step(planner, scale), demands)
-}
-
 fn outline(station: Station, demands: [F64]) -> (Int, List<Int>, List<Bool>) {
-  found = cover_of(station, demands)
+  Staged { planner, scale, table } = Staged(station, 3)
+  found = cover(planner, scale, table.last()?.last_step else 0, demands)
   (found.last_step, found.worst_loss, found.verdicts.map(verdict => verdict.is_firm))
 }
 
@@ -70,9 +60,8 @@ fn replanned(station: Station) -> List<(List<Int>, Planner)> {
 test "agrees with planning the station again after each loss" (drawn: DrawnStation, part: u8) {
   set_time_limit(120s)
   station = drawn.station()
-  planner = Planner(station)
-  scale = Scale(planner.capacity(), 2)
-  steps = List.filled_by(top_step(planner, scale), i => i + 1)
+  Staged { planner, scale, table } = Staged(station, 2)
+  steps = List.filled_by(table.last()?.last_step else 0, i => i + 1)
   cases = replanned(station)
 
   var demands: List<F64> = [0.0, planner.capacity() * (F64(part) / 255.0)]

@@ -1,25 +1,18 @@
-import ./samples { fixed_pump, level_station }
-
-fn station_with(broken: [Bool], standby: Size) -> Station {
-  level_station(
-    broken.map(is_out_of_service => Pump { ..fixed_pump("A"), is_out_of_service }),
-    standby,
-  )
-}
+import ./samples { BrokenPumps, station_with_broken }
 
 test "a pump that's out of service is never one of those lost" {
-  expect all(station_with([false, true, false, false], 2)) == [[0, 2], [0, 3], [2, 3]]
+  expect all(station_with_broken([false, true, false, false], 2)) == [[0, 2], [0, 3], [2, 3]]
 }
 
-test "with no standby, nothing is lost" { expect all(station_with([false, false], 0)) == [[]] }
+test "with no standby, nothing is lost" {
+  expect all(station_with_broken([false, false], 0)) == [[]]
+}
 
 test "smaller sets aren't gone through on the way to a large loss" {
-  expect all(station_with(List.filled(40, false), 38)).size == 780
+  expect all(station_with_broken(List.filled(40, false), 38)).size == 780
 }
 
-type Flags = List<Bool> where it.size <= 6
-
-test "every loss is listed once, earliest pumps first" (broken: Flags) {
+test "every loss is listed once, earliest pumps first" (broken: BrokenPumps) {
   standby = each(0..5)
   var expected = List<List<Int>>()
   for bits in 0..(1 << broken.size) {
@@ -27,5 +20,5 @@ test "every loss is listed once, earliest pumps first" (broken: Flags) {
     if lost.size == standby and lost.all(at => not broken[at]) { expected.push(lost) }
   }
 
-  expect all(station_with(broken, standby)) == expected.sorted()
+  expect all(station_with_broken(broken, standby)) == expected.sorted()
 }

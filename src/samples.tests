@@ -1,7 +1,9 @@
 // Pumps and stations for the tests.
 import random
 import ./curve { Curve, Point }
+import ./planner { Planner }
 import ./pump { Pump }
+import ./staging { Scale, Stage }
 import ./station { Station }
 
 pub fn is_near(actual: F64, expected: F64, within: F64 = 1e-6) -> Bool {
@@ -42,6 +44,26 @@ pub fn steep_station(pumps: [Pump], standby: Size = 0) -> Station {
 // The outlet head is 40 m at every flow, so each `fixed_pump` delivers 100 m³/h.
 pub fn level_station(pumps: [Pump], standby: Size = 0) -> Station {
   Station { pumps, standby, lift: 40.0, friction: [(100.0, 0.0)] }
+}
+
+// Which of a few pumps are out of service.
+pub type BrokenPumps = List<Bool> where it.size <= 6
+
+pub fn station_with_broken(broken: [Bool], standby: Size) -> Station {
+  level_station(
+    broken.map(is_out_of_service => Pump { ..fixed_pump("A"), is_out_of_service }),
+    standby,
+  )
+}
+
+// A station's staging table, with what it was made from.
+pub data Staged { planner: Planner, scale: Scale, table: List<Stage> }
+
+// With three digits, the steps of a station of some hundreds of m³/h are whole m³/h.
+pub fn Staged.new(station: Station, digits: Int) -> Staged {
+  planner = Planner(station)
+  scale = Scale(planner.capacity(), digits)
+  Staged { planner, scale, table: staging.stages(planner, scale) }
 }
 
 // For 250.9 m³/h, the cheapest plan holds P0 at its minimum flow, on a main that's steep enough for

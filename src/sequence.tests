@@ -1,8 +1,7 @@
 import ./controller_model { ModelStage }
 import ./model
 import ./pump { Pump }
-import ./samples { DrawnStation, curved_pump, fixed_pump, level_station }
-import ./staging
+import ./samples { DrawnStation, Staged, curved_pump, fixed_pump, level_station }
 
 fn ControllerStage.as_model(self) -> ModelStage {
   ModelStage { from: @first_step, up_to: @top.step, running: @top.plan.running }
@@ -10,10 +9,8 @@ fn ControllerStage.as_model(self) -> ModelStage {
 
 // The steps are whole m³/h.
 fn ends(pumps: [Pump], standby: Size, deadband: Int) -> List<(Int, Int)> {
-  planner = Planner(level_station(pumps, standby))
-  scale = Scale(100.0, 3)
-  stages(planner, scale, staging.stages(planner, scale), deadband)
-    .map(stage => (stage.first_step, stage.top.step))
+  Staged { planner, scale, table } = Staged(level_station(pumps, standby), 3)
+  stages(planner, scale, table, deadband).map(stage => (stage.first_step, stage.top.step))
 }
 
 test "an Up to rises by half the deadband, rounded down, but the last one stays" {
@@ -35,9 +32,7 @@ test "a stage that ends at its pumps' limit overlaps only downward" {
 
 test "the sequence is the model's" (drawn: DrawnStation, part: u8) {
   set_time_limit(120s)
-  planner = Planner(drawn.station())
-  scale = Scale(planner.capacity(), 2)
-  table = staging.stages(planner, scale)
+  Staged { planner, scale, table } = Staged(drawn.station(), 2)
   deadband = 1 + Int(part) % 16
   expect stages(planner, scale, table, deadband).map(stage => stage.as_model())
     == controller_model.sequence(planner, scale, table, deadband)
@@ -46,9 +41,7 @@ test "the sequence is the model's" (drawn: DrawnStation, part: u8) {
 test "every step of a stage is delivered, within the limits" (drawn: DrawnStation, part: u8) {
   set_time_limit(120s)
   station = drawn.station()
-  planner = Planner(station)
-  scale = Scale(planner.capacity(), 2)
-  table = staging.stages(planner, scale)
+  Staged { planner, scale, table } = Staged(station, 2)
   in_service = station.pumps.count(pump => not pump.is_out_of_service)
   var reached = 0
   for stage in stages(planner, scale, table, 1 + Int(part) % 16) {

@@ -1,8 +1,7 @@
 import ./controller_model
 import ./curve { Curve }
 import ./pump { Pump }
-import ./samples { DrawnStation, adjustable_pump, fixed_pump, level_station }
-import ./staging
+import ./samples { DrawnStation, Staged, adjustable_pump, fixed_pump, level_station }
 
 // A stage's last step, and its pumps.
 type Outline = List<(Int, List<Int>)>
@@ -90,11 +89,9 @@ test "the narrowest goes first, and the lowest among equals" {
 
 test "the stages that are left are the model's" (drawn: DrawnStation, part: u8) {
   set_time_limit(120s)
-  planner = Planner(drawn.station())
-  scale = Scale(planner.capacity(), 2)
-  stages = staging.stages(planner, scale)
+  Staged { planner, scale, table } = Staged(drawn.station(), 2)
   deadband = 1 + Int(part) % 16
-  expect without_narrow(planner, scale, stages, deadband).map(top => (top.step, top.plan.running))
-    == controller_model.without_narrow(planner, scale, stages, deadband)
+  expect without_narrow(planner, scale, table, deadband).map(top => (top.step, top.plan.running))
+    == controller_model.without_narrow(planner, scale, table, deadband)
       .map(it => (it.up_to, it.running))
 }
