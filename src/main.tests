@@ -1,20 +1,26 @@
 // These tests run the real main on a simulated machine.
 import server/scenarios { CommandResult, run_command }
+import ./sample_files {
+  adjustable, broken, drive, east, fixed, huge, jockey, large, level_json, middle, narrow_json,
+  north, small, south, station_json, tiny, weak, west,
+}
 
-// Against the level 40 m, A delivers 100 m³/h, and B from 20 to 100. Each m³/h takes 0.1362 kW.
-const station = `
-  {
-    "lift": 40, "friction": [[100, 0]], "standby": 0, "demands": [],
-    "pumps": [
-      {"name": "A", "min_flow": 20,
-       "head": [[0, 60], [250, 10]], "efficiency": [[0, 80], [250, 80]]},
-      {"name": "B", "min_flow": 20, "speed": {"min": 50, "max": 100},
-       "head": [[0, 60], [250, 10]], "efficiency": [[0, 80], [250, 80]]},
-      {"name": "Broken", "min_flow": 20, "out_of_service": true,
-       "head": [[0, 60], [250, 10]], "efficiency": [[0, 99], [250, 99]]}
-    ]
-  }
-  `
+// Runs the command with these arguments, on a machine that has these files.
+fn run(arguments: Str, input: Str = "", files: [(Str, [u8])] = []) -> CommandResult {
+  var result = CommandResult {}
+  scenarios.run(main, autostart: false, files: files, () => {
+    result = run_command(arguments, input: input)
+  })
+
+  result
+}
+
+// Runs the command with a station file on its standard input.
+pub fn run_on(input: Str) -> CommandResult { run("-", input) }
+
+fn simple_json(demands: [F64], standby: Int = 0) -> Text {
+  level_json([fixed, adjustable, broken], standby, demands)
+}
 
 const staging_table = """
   Staging table, with 0 pumps on standby
@@ -27,17 +33,10 @@ const staging_table = """
 
   """
 
-fn with_tool(scene: fn()) {
-  scenarios.run(main, autostart: false, files: [("station.json", station)], scene)
-}
-
 test "prints the staging table" with scenarios {
-  with_tool(() => {
-    expect run_command("station.json") == CommandResult { stdout: staging_table }
-  })
+  expect run("station.json", files: [("station.json", simple_json([]))])
+    == CommandResult { stdout: staging_table }
 }
-
-fn with_demands(demands: Str) -> Text { station.replace(`"demands": []`, `"demands": ` + demands) }
 
 const answers = """
 
@@ -53,10 +52,7 @@ const answers = """
   """
 
 test "answers each demand, in the file's order" with scenarios {
-  with_tool(() => {
-    expect run_command("-", input: with_demands("[150, 0, 2.5]"))
-      == CommandResult { stdout: staging_table + answers }
-  })
+  expect run_on(simple_json([150.0, 0.0, 2.5])) == CommandResult { stdout: staging_table + answers }
 }
 
 const unmet = """
@@ -68,10 +64,8 @@ const unmet = """
   """
 
 test "a demand that can't be met is listed after the others, and exits with 1" with scenarios {
-  with_tool(() => {
-    expect run_command("-", input: with_demands("[150, 200.01, 0, 2.5]"))
-      == CommandResult { exit_code: 1, stdout: staging_table + answers + unmet }
-  })
+  expect run_on(simple_json([150.0, 200.01, 0.0, 2.5]))
+    == CommandResult { exit_code: 1, stdout: staging_table + answers + unmet }
 }
 
 const all_on_standby = """
@@ -86,93 +80,29 @@ const all_on_standby = """
   """
 
 test "with every pump on standby, nothing runs" with scenarios {
-  with_tool(() => {
-    expect run_command("-", input: with_demands("[50]").replace(`"standby": 0`, `"standby": 2`))
-      == CommandResult { exit_code: 1, stdout: all_on_standby }
-  })
+  expect run_on(simple_json([50.0], standby: 2))
+    == CommandResult { exit_code: 1, stdout: all_on_standby }
+}
+
+fn refusal(reason: Str) -> CommandResult {
+  CommandResult { exit_code: 2, stderr: "pumpstage: -: {reason}\n" }
 }
 
 test "a missing or wrong file exits with 2, and prints no table" with scenarios {
-  with_tool(() => {
-    expect run_command("x")
-      == CommandResult { exit_code: 2, stderr: "pumpstage: \"x\": no such file or folder\n" }
-    expect run_command("-", input: "\{}")
-      == CommandResult { exit_code: 2, stderr: "pumpstage: -: \"lift\": is needed\n" }
-    expect run_command("").exit_code == 2
-  })
-}
-
-// The example's pumps and a weak one, without their names. test/run.sh has the example itself.
-const jockey = `
-  "min_flow": 25, "speed": {"min": 60, "max": 100},
-  "head": [[0, 50], [30, 48.5], [60, 44], [90, 36.5], [120, 26]],
-  "efficiency": [[0, 0], [30, 45], [60, 67], [90, 71], [120, 58]]
-  `
-
-const north = `
-  "min_flow": 70, "speed": {"min": 65, "max": 100},
-  "head": [[0, 56], [75, 54], [150, 48.5], [225, 39.5], [300, 26.5]],
-  "efficiency": [[0, 0], [75, 51], [150, 74], [225, 78], [300, 63]]
-  `
-
-const south = `
-  "min_flow": 60,
-  "head": [[0, 48], [60, 46.5], [120, 42], [180, 34], [240, 23]],
-  "efficiency": [[0, 0], [60, 52], [120, 76], [180, 82], [240, 68]]
-  `
-
-const east = `
-  "min_flow": 50,
-  "head": [[0, 52], [50, 50], [100, 44], [150, 34], [180, 26]],
-  "efficiency": [[0, 0], [50, 50], [100, 71], [150, 72], [180, 62]]
-  `
-
-const west = `
-  "out_of_service": true, "min_flow": 90,
-  "head": [[0, 58], [150, 53], [300, 38], [380, 25]],
-  "efficiency": [[0, 0], [150, 68], [300, 83], [380, 70]]
-  `
-
-const weak = `
-  "min_flow": 20,
-  "head": [[0, 26], [100, 18]],
-  "efficiency": [[0, 0], [50, 60], [100, 55]]
-  `
-
-fn station_json(
-  pumps: [(Str, Str)],
-  standby: Int,
-  demands: [F64],
-  lift: Int = 28,
-  friction: Str = "[[200, 2.1], [400, 7.8], [600, 16.9]]",
-) -> Text {
-  entries = pumps.map(((name, fields)) => "\{\"name\": \"{name}\", {fields}}")
-  """
-    \{"lift": {lift}, "friction": {friction}, "standby": {standby}, "demands": {demands},
-     "pumps": [{entries.join(", ")}]}
-    """
-}
-
-fn with_deadband(file: Str, deadband: F64) -> Text {
-  file.replace(`"demands"`, "\"deadband\": {deadband}, \"demands\"")
+  expect run("x")
+    == CommandResult { exit_code: 2, stderr: "pumpstage: \"x\": no such file or folder\n" }
+  expect run_on("\{}") == refusal(`"lift": is needed`)
+  expect run("").exit_code == 2
 }
 
 test "a deadband of 0 is a bad file" with scenarios {
-  input = with_deadband(station_json([("South", south)], standby: 0, demands: [100.0]), 0.0)
-  with_tool(() => {
-    expect run_command("-", input: input)
-      == CommandResult { exit_code: 2, stderr: "pumpstage: -: \"deadband\": must be above 0\n" }
-  })
+  input = station_json([south], standby: 0, demands: [100.0], deadband: 0.0)
+  expect run_on(input) == refusal(`"deadband": must be above 0`)
 }
 
 test "a stage from 0.1 shows that it delivers far more" with scenarios {
-  input = station_json(
-    [("Jockey", jockey), ("North", north)],
-    standby: 0,
-    demands: [20.0],
-    lift: 0,
-    friction: "[[400, 35]]",
-  )
+  input =
+    station_json([jockey, north], standby: 0, demands: [20.0], lift: 0.0, friction: "[[400, 35]]")
   stdout = """
     Staging table, with 0 pumps on standby
 
@@ -188,13 +118,15 @@ test "a stage from 0.1 shows that it delivers far more" with scenarios {
                                      North   65.00  183.6        68.4   9.24
 
     """
-  with_tool(() => {
-    expect run_command("-", input: input) == CommandResult { stdout }
-  })
+  expect run_on(input) == CommandResult { stdout }
 }
 
 test "equal pumps are firm to the top of the table, and the first is named" with scenarios {
-  input = station_json([("A", south), ("B", south), ("C", south)], standby: 1, demands: [300.0])
+  input = station_json(
+    [south.named("A"), south.named("B"), south.named("C")],
+    standby: 1,
+    demands: [300.0],
+  )
   stdout = """
     Staging table, with 1 pump on standby
 
@@ -213,14 +145,12 @@ test "equal pumps are firm to the top of the table, and the first is named" with
                                      B     100.00  178.4        82.0  20.30
 
     """
-  with_tool(() => {
-    expect run_command("-", input: input) == CommandResult { stdout }
-  })
+  expect run_on(input) == CommandResult { stdout }
 }
 
 test "a standby of 2 names two pumps, and never the broken one" with scenarios {
   input = station_json(
-    [("West", west), ("East", east), ("South", south), ("Spare", east), ("Main", south)],
+    [west, east, south, east.named("Spare"), south.named("Main")],
     standby: 2,
     demands: [350.0, 100.0, 300.0],
   )
@@ -249,13 +179,11 @@ test "a standby of 2 names two pumps, and never the broken one" with scenarios {
                                      Spare  100.00  155.1        71.6  19.35
 
     """
-  with_tool(() => {
-    expect run_command("-", input: input) == CommandResult { stdout }
-  })
+  expect run_on(input) == CommandResult { stdout }
 }
 
 test "a standby that can't make the lift covers nothing" with scenarios {
-  input = station_json([("Old", weak), ("South", south)], standby: 1, demands: [0.0, 150.0])
+  input = station_json([weak, south], standby: 1, demands: [0.0, 150.0])
   stdout = """
     Staging table, with 1 pump on standby
 
@@ -274,13 +202,11 @@ test "a standby that can't make the lift covers nothing" with scenarios {
        150      203.1  30.16  20.97  South   100.00  203.1        79.6  20.97
 
     """
-  with_tool(() => {
-    expect run_command("-", input: input) == CommandResult { stdout }
-  })
+  expect run_on(input) == CommandResult { stdout }
 }
 
 test "demands between two steps are told apart as firm or not" with scenarios {
-  input = station_json([("East", east), ("South", south)], standby: 1, demands: [167.75, 167.8])
+  input = station_json([east, south], standby: 1, demands: [167.75, 167.8])
   stdout = """
     Staging table, with 1 pump on standby
 
@@ -300,13 +226,12 @@ test "demands between two steps are told apart as firm or not" with scenarios {
      167.8      203.1  30.16  20.97  South  100.00  203.1        79.6  20.97
 
     """
-  with_tool(() => {
-    expect run_command("-", input: input) == CommandResult { stdout }
-  })
+  expect run_on(input) == CommandResult { stdout }
 }
 
 test "a table with no stages has no firm capacity, and no controller sequence" with scenarios {
-  input = station_json([("South", south), ("East", east)], standby: 1, demands: [50.0], lift: 60)
+  deadband: F64? = each(none, 10.0)
+  input = station_json([south, east], standby: 1, demands: [50.0], deadband: deadband, lift: 60.0)
   stdout = """
     Staging table, with 1 pump on standby
 
@@ -317,19 +242,16 @@ test "a table with no stages has no firm capacity, and no controller sequence" w
     50 m³/h: no allowed combination can run
 
     """
-  with_tool(() => {
-    expect run_command("-", input: input) == CommandResult { exit_code: 1, stdout }
-    expect run_command("-", input: with_deadband(input, 10.0))
-      == CommandResult { exit_code: 1, stdout }
-  })
+  expect run_on(input) == CommandResult { exit_code: 1, stdout }
 }
 
 test "a deadband on a step stays as it is, and unmet demands leave only their count"
     with scenarios {
   input = station_json(
-    [("East", east), ("South", south), ("Spare", east), ("Main", south)],
+    [east, south, east.named("Spare"), south.named("Main")],
     standby: 2,
     demands: [400.0],
+    deadband: 24.7,
   )
   stdout = """
     Staging table, with 2 pumps on standby
@@ -363,14 +285,11 @@ test "a deadband on a step stays as it is, and unmet demands leave only their co
     Demands passed over: 1, above 356.7 m³/h
 
     """
-  with_tool(() => {
-    expect run_command("-", input: with_deadband(input, 24.7))
-      == CommandResult { exit_code: 1, stdout }
-  })
+  expect run_on(input) == CommandResult { exit_code: 1, stdout }
 }
 
 test "a deadband that's wider than the table leaves one stage" with scenarios {
-  input = station_json([("East", east), ("South", south)], standby: 0, demands: [])
+  input = station_json([east, south], standby: 0, demands: [], deadband: 500.0)
   stdout = """
     Staging table, with 0 pumps on standby
 
@@ -387,17 +306,16 @@ test "a deadband that's wider than the table leaves one stage" with scenarios {
         1   0.1  335.0      335.0  39.70  East 100.00, South 100.00
 
     """
-  with_tool(() => {
-    expect run_command("-", input: with_deadband(input, 500.0)) == CommandResult { stdout }
-  })
+  expect run_on(input) == CommandResult { stdout }
 }
 
 test "a sliver between two stages of one pump is dropped, and the controller saves starts"
     with scenarios {
   input = station_json(
-    [("North", north), ("South", south), ("East", east), ("West", west)],
+    [north, south, east, west],
     standby: 1,
     demands: [160.0, 201.0, 260.0, 280.0, 255.0, 275.0, 240.0, 0.0, 400.0, 520.0, 150.0],
+    deadband: 20.0,
   )
   stdout = """
     Staging table, with 1 pump on standby
@@ -461,17 +379,15 @@ test "a sliver between two stages of one pump is dropped, and the controller sav
     Average power: 25.54 kW, against 25.37 kW with the cheapest plans
 
     """
-  with_tool(() => {
-    expect run_command("-", input: with_deadband(input, 20.0))
-      == CommandResult { exit_code: 1, stdout }
-  })
+  expect run_on(input) == CommandResult { exit_code: 1, stdout }
 }
 
 test "the controller changes stage only past a stage's ends" with scenarios {
   input = station_json(
-    [("East", east), ("South", south), ("Spare", east), ("Main", south)],
+    [east, south, east.named("Spare"), south.named("Main")],
     standby: 2,
     demands: [203.0, 203.05, 173.0, 172.9, 350.0, 280.2, 280.1, 100.0],
+    deadband: 30.0,
   )
   stdout = """
     Staging table, with 2 pumps on standby
@@ -529,35 +445,16 @@ test "the controller changes stage only past a stage's ends" with scenarios {
     Average power: 32.40 kW, against 27.73 kW with the cheapest plans
 
     """
-  with_tool(() => {
-    expect run_command("-", input: with_deadband(input, 30.0)) == CommandResult { stdout }
-  })
+  expect run_on(input) == CommandResult { stdout }
 }
-
-const small = `
-  "min_flow": 15, "speed": {"min": 60, "max": 100},
-  "head": [[0, 52], [30, 49], [60, 40], [90, 25]],
-  "efficiency": [[0, 0], [30, 60], [60, 75], [90, 60]]
-  `
-
-const middle = `
-  "min_flow": 20, "speed": {"min": 60, "max": 100},
-  "head": [[0, 52], [40, 49], [80, 40], [120, 25]],
-  "efficiency": [[0, 0], [40, 60], [80, 76], [120, 60]]
-  `
-
-const large = `
-  "min_flow": 25, "speed": {"min": 60, "max": 100},
-  "head": [[0, 52], [50, 49], [100, 40], [150, 25]],
-  "efficiency": [[0, 0], [50, 60], [100, 77], [150, 60]]
-  `
 
 test "a deadband is rounded up, and a narrow stage is split where its neighbors cross"
     with scenarios {
   input = station_json(
-    [("Small", small), ("Middle", middle), ("Large", large)],
+    [small, middle, large],
     standby: 2,
     demands: [60.0, 70.0, 75.0, 60.0, 50.0],
+    deadband: 16.02,
   )
   stdout = """
     Staging table, with 2 pumps on standby
@@ -601,19 +498,11 @@ test "a deadband is rounded up, and a narrow stage is split where its neighbors 
     Average power: 6.58 kW, against 6.40 kW with the cheapest plans
 
     """
-  with_tool(() => {
-    expect run_command("-", input: with_deadband(input, 16.02)) == CommandResult { stdout }
-  })
+  expect run_on(input) == CommandResult { stdout }
 }
 
-const drive = `
-  "min_flow": 60, "speed": {"min": 60, "max": 100},
-  "head": [[0, 48], [60, 46.5], [120, 42], [180, 34], [240, 23]],
-  "efficiency": [[0, 0], [60, 50], [120, 73], [180, 79], [240, 65]]
-  `
-
 test "a narrow last stage goes to the pump below, which can meet it" with scenarios {
-  input = station_json([("Drive", drive), ("South", south)], standby: 1, demands: [120.0, 200.0])
+  input = station_json([drive, south], standby: 1, demands: [120.0, 200.0], deadband: 15.0)
   stdout = """
     Staging table, with 1 pump on standby
 
@@ -648,34 +537,27 @@ test "a narrow last stage goes to the pump below, which can meet it" with scenar
     Average power: 16.84 kW, against 16.66 kW with the cheapest plans
 
     """
-  with_tool(() => {
-    expect run_command("-", input: with_deadband(input, 15.0)) == CommandResult { stdout }
-  })
-}
-
-fn with_delay(file: Str, delay: Str) -> Text {
-  file.replace(`"demands"`, "\"delay\": {delay}, \"demands\"")
+  expect run_on(input) == CommandResult { stdout }
 }
 
 test "a delay with no deadband is a bad file, and so is one that isn't whole" with scenarios {
-  input = station_json(
-    [("Small", small), ("Middle", middle), ("Large", large)],
-    standby: 2,
-    demands: [60.0, 70.0, 75.0, 60.0, 50.0],
-  )
-  with_tool(() => {
-    expect run_command("-", input: with_delay(input, "2"))
-      == CommandResult { exit_code: 2, stderr: "pumpstage: -: delay is 2, with no deadband\n" }
-    expect run_command("-", input: with_delay(with_deadband(input, 16.02), "1.5"))
-      == CommandResult { exit_code: 2, stderr: "pumpstage: -: \"delay\": must be a whole number\n" }
-  })
+  pumps = [small, middle, large]
+  demands = [60.0, 70.0, 75.0, 60.0, 50.0]
+  expect run_on(station_json(pumps, 2, demands, delay: 2))
+    == refusal("delay is 2, with no deadband")
+
+  input = station_json(pumps, 2, demands, deadband: 16.02, delay: 1)
+  expect run_on(input.replace(`"delay": 1`, `"delay": 1.5`))
+    == refusal(`"delay": must be a whole number`)
 }
 
 test "the controller waits below its stage, and the rows that waited are counted" with scenarios {
   input = station_json(
-    [("North", north), ("South", south), ("East", east), ("West", west)],
+    [north, south, east, west],
     standby: 1,
     demands: [330.0, 200.0, 320.0, 240.0, 150.0, 300.0, 230.0, 220.0, 210.0, 160.0],
+    deadband: 20.0,
+    delay: 2,
   )
   stdout = """
     Staging table, with 1 pump on standby
@@ -734,17 +616,17 @@ test "the controller waits below its stage, and the rows that waited are counted
     Rows that waited: 5, with a delay of 2
 
     """
-  with_tool(() => {
-    expect run_command("-", input: with_delay(with_deadband(input, 20.0), "2"))
-      == CommandResult { stdout }
-  })
+  expect run_on(input) == CommandResult { stdout }
 }
 
-test "it waits above its stage too, and the other side starts a new count" with scenarios {
+test "the controller waits above its stage too, and the other side starts a new count"
+    with scenarios {
   input = station_json(
-    [("Small", small), ("Middle", middle), ("Large", large)],
+    [small, middle, large],
     standby: 1,
     demands: [60.0, 75.0, 72.7, 78.0, 80.0, 50.0, 52.7, 122.0, 50.0, 40.0],
+    deadband: 20.0,
+    delay: 1,
   )
   stdout = """
     Staging table, with 1 pump on standby
@@ -805,17 +687,16 @@ test "it waits above its stage too, and the other side starts a new count" with 
     Rows that waited: 5, with a delay of 1
 
     """
-  with_tool(() => {
-    expect run_command("-", input: with_delay(with_deadband(input, 20.0), "1"))
-      == CommandResult { stdout }
-  })
+  expect run_on(input) == CommandResult { stdout }
 }
 
 test "a demand that's passed over neither counts nor clears the count" with scenarios {
   input = station_json(
-    [("East", east), ("South", south), ("Spare", east), ("Main", south)],
+    [east, south, east.named("Spare"), south.named("Main")],
     standby: 2,
     demands: [350.0, 200.0, 400.0, 190.0, 100.0, 150.0, 100.0],
+    deadband: 30.0,
+    delay: 2,
   )
   stdout = """
     Staging table, with 2 pumps on standby
@@ -873,17 +754,16 @@ test "a demand that's passed over neither counts nor clears the count" with scen
     Rows that waited: 2, with a delay of 2
 
     """
-  with_tool(() => {
-    expect run_command("-", input: with_delay(with_deadband(input, 30.0), "2"))
-      == CommandResult { exit_code: 1, stdout }
-  })
+  expect run_on(input) == CommandResult { exit_code: 1, stdout }
 }
 
 test "a move clears the count, and a demand of 0 doesn't wait" with scenarios {
   input = station_json(
-    [("East", east), ("South", south), ("Spare", east), ("Main", south)],
+    [east, south, east.named("Spare"), south.named("Main")],
     standby: 2,
     demands: [350.0, 250.0, 250.0, 150.0, 150.0, 100.0, 0.0, 100.0],
+    deadband: 30.0,
+    delay: 1,
   )
   stdout = """
     Staging table, with 2 pumps on standby
@@ -942,17 +822,16 @@ test "a move clears the count, and a demand of 0 doesn't wait" with scenarios {
     Rows that waited: 3, with a delay of 1
 
     """
-  with_tool(() => {
-    expect run_command("-", input: with_delay(with_deadband(input, 30.0), "1"))
-      == CommandResult { stdout }
-  })
+  expect run_on(input) == CommandResult { stdout }
 }
 
 test "a delay of 0 adds no line" with scenarios {
   input = station_json(
-    [("Small", small), ("Middle", middle), ("Large", large)],
+    [small, middle, large],
     standby: 2,
     demands: [60.0, 75.0, 50.0],
+    deadband: 16.02,
+    delay: 0,
   )
   stdout = """
     Staging table, with 2 pumps on standby
@@ -992,17 +871,16 @@ test "a delay of 0 adds no line" with scenarios {
     Average power: 6.31 kW, against 6.27 kW with the cheapest plans
 
     """
-  with_tool(() => {
-    expect run_command("-", input: with_delay(with_deadband(input, 16.02), "0"))
-      == CommandResult { stdout }
-  })
+  expect run_on(input) == CommandResult { stdout }
 }
 
 test "the first row that's shown never waits, and a count of 0 is printed" with scenarios {
   input = station_json(
-    [("Small", small), ("Middle", middle), ("Large", large)],
+    [small, middle, large],
     standby: 2,
     demands: [500.0, 100.0, 120.0],
+    deadband: 16.02,
+    delay: 1000,
   )
   stdout = """
     Staging table, with 2 pumps on standby
@@ -1047,17 +925,18 @@ test "the first row that's shown never waits, and a count of 0 is printed" with 
     Rows that waited: 0, with a delay of 1000
 
     """
-  with_tool(() => {
-    expect run_command("-", input: with_delay(with_deadband(input, 16.02), "1000"))
-      == CommandResult { exit_code: 1, stdout }
-  })
+  expect run_on(input) == CommandResult { exit_code: 1, stdout }
 }
 
 // East delivers 167.76 m³/h, which is a little over its stage's "Up to".
 test "the controller doesn't wait with pumps that can't deliver the demand" with scenarios {
-  input = station_json([("East", east), ("South", south)], standby: 1, demands: [
-    100.0, 167.75, 167.8, 100.0,
-  ])
+  input = station_json(
+    [east, south],
+    standby: 1,
+    demands: [100.0, 167.75, 167.8, 100.0],
+    deadband: 30.0,
+    delay: 5,
+  )
   section = """
     Demand  Stage  Delivered  Power  Pumps and their speeds
       m³/h              m³/h     kW  %
@@ -1071,20 +950,8 @@ test "the controller doesn't wait with pumps that can't deliver the demand" with
     Rows that waited: 2, with a delay of 5
 
     """
-  with_tool(() => {
-    ran = run_command("-", input: with_delay(with_deadband(input, 30.0), "5"))
-    expect ran.exit_code == 0 and ran.stdout.cut_text("following the demands\n\n").1 == section
-  })
-}
-
-// Neither pump can run alone, and together they can only from 149.3 to 151.2 m³/h.
-fn narrow_json(top_speed: Int, demands: [F64]) -> Text {
-  a = """
-    "min_flow": 20, "speed": \{"min": 30, "max": {top_speed}},
-    "head": [[0, 150], [200, 100]], "efficiency": [[0, 0], [200, 75]]
-    """
-  b = `"min_flow": 5, "head": [[0, 187.1], [30, 8.4]], "efficiency": [[0, 0], [30, 70]]`
-  station_json([("A", a), ("B", b)], 0, demands, lift: 0, friction: "[[100, 10], [200, 80]]")
+  ran = run_on(input)
+  expect ran.exit_code == 0 and ran.stdout.cut_text("following the demands\n\n").1 == section
 }
 
 test "a narrow range of flows has a stage, and serves a smaller demand" with scenarios {
@@ -1105,12 +972,11 @@ test "a narrow range of flows has a stage, and serves a smaller demand" with sce
                                      B     100.00   24.8        57.9   4.57
 
     """
-  with_tool(() => {
-    expect run_command("-", input: narrow_json(99, [140.0, 150.0])) == CommandResult { stdout }
-  })
+  expect run_on(narrow_json(99, [140.0, 150.0])) == CommandResult { stdout }
 }
 
-test "it's found with no demand in it, whatever the top speed" with scenarios {
+test "a narrow range of flows is found with no demand in it, whatever the top speed"
+    with scenarios {
   stdout = """
     Staging table, with 0 pumps on standby
 
@@ -1130,18 +996,19 @@ test "it's found with no demand in it, whatever the top speed" with scenarios {
     152 m³/h: the allowed combinations reach only 151.2 m³/h
 
     """
-  with_tool(() => {
-    for top_speed in 64..=120 {
-      expect run_command("-", input: narrow_json(top_speed, [140.0, 152.0]))
-        == CommandResult { exit_code: 1, stdout }
-    }
-  })
+  for top_speed in 64..=120 {
+    expect run_on(narrow_json(top_speed, [140.0, 152.0])) == CommandResult { exit_code: 1, stdout }
+  }
 }
 
 test "a demand that's passed over is counted, met or not, and so are its repeats" with scenarios {
-  input = station_json([("Drive", drive), ("South", south)], standby: 1, demands: [
-    100.0, 203.03, 250.0, 100.0, 250.0,
-  ])
+  input = station_json(
+    [drive, south],
+    standby: 1,
+    demands: [100.0, 203.03, 250.0, 100.0, 250.0],
+    deadband: 15.0,
+    delay: 1,
+  )
   stdout = """
     Staging table, with 1 pump on standby
 
@@ -1184,18 +1051,17 @@ test "a demand that's passed over is counted, met or not, and so are its repeats
     Rows that waited: 0, with a delay of 1
 
     """
-  with_tool(() => {
-    expect run_command("-", input: with_delay(with_deadband(input, 15.0), "1"))
-      == CommandResult { exit_code: 1, stdout }
-  })
+  expect run_on(input) == CommandResult { exit_code: 1, stdout }
 }
 
 test "a demand that the stage's pumps can't meet doesn't wait, and the next low one does"
     with scenarios {
   input = station_json(
-    [("North", north), ("South", south), ("East", east), ("West", west)],
+    [north, south, east, west],
     standby: 1,
     demands: [260.0, 300.0, 260.0, 250.0, 260.0, 250.0, 250.0, 260.0, 300.0, 260.0],
+    deadband: 20.0,
+    delay: 1,
   )
   stdout = """
     Staging table, with 1 pump on standby
@@ -1253,25 +1119,15 @@ test "a demand that the stage's pumps can't meet doesn't wait, and the next low 
     Rows that waited: 2, with a delay of 1
 
     """
-  with_tool(() => {
-    expect run_command("-", input: with_delay(with_deadband(input, 20.0), "1"))
-      == CommandResult { stdout }
-  })
+  expect run_on(input) == CommandResult { stdout }
 }
 
 test "a small pump's figures have three digits, in every table and the averages" with scenarios {
-  tiny = `
-    "min_flow": 1, "speed": {"min": 60, "max": 100},
-    "head": [[0, 52], [5, 40], [7.5, 25]], "efficiency": [[0, 0], [2.5, 62], [5, 70], [7.5, 60]]
-    `
-  huge = `
-    "min_flow": 200, "speed": {"min": 60, "max": 100},
-    "head": [[0, 52], [800, 40], [1200, 25]], "efficiency": [[0, 0], [800, 78], [1200, 60]]
-    `
   input = station_json(
-    [("Jockey", tiny), ("Main", huge)],
+    [tiny, huge],
     standby: 1,
     demands: [2.0, 0.5, 0.0, 4.0],
+    deadband: 2.0,
     friction: "[[900, 8]]",
   )
   stdout = """
@@ -1313,18 +1169,15 @@ test "a small pump's figures have three digits, in every table and the averages"
     Average power: 0.214 kW, against 0.214 kW with the cheapest plans
 
     """
-  with_tool(() => {
-    expect run_command("-", input: with_deadband(input, 2.0)) == CommandResult { stdout }
-  })
+  expect run_on(input) == CommandResult { stdout }
 }
 
 test "a deadband or a minimum flow that's out of range isn't offered 0" with scenarios {
-  input = station_json([("South", south)], standby: 0, demands: [100.0])
   reason = "must be from 0.000001 to 1000000000"
-  with_tool(() => {
-    expect run_command("-", input: with_deadband(input, -1.0))
-      == CommandResult { exit_code: 2, stderr: "pumpstage: -: \"deadband\": {reason}\n" }
-    expect run_command("-", input: input.replace(`"min_flow": 60`, `"min_flow": 10000000000`))
-      == CommandResult { exit_code: 2, stderr: "pumpstage: -: \"pumps[0].min_flow\": {reason}\n" }
-  })
+  expect run_on(station_json([south], standby: 0, demands: [100.0], deadband: -1.0))
+    == refusal(`"deadband": ` + reason)
+
+  input = station_json([south], standby: 0, demands: [100.0])
+  expect run_on(input.replace(`"min_flow": 60`, `"min_flow": 10000000000`))
+    == refusal(`"pumps[0].min_flow": ` + reason)
 }
