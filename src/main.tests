@@ -2,7 +2,7 @@
 // other main_*.tests files each do so for one part of the report.
 import server/scenarios { CommandResult, run_command }
 import ./sample_files {
-  adjustable, broken, fixed, large, level_json, middle, small, south, station_json,
+  adjustable, broken, east, fixed, large, level_json, middle, small, south, station_json, west,
 }
 
 // Runs the command with these arguments, on a machine that has these files.
@@ -119,4 +119,14 @@ test "a delay with no deadband is a bad file, and so is one that isn't whole" wi
   input = station_json(pumps, 2, demands, deadband: 16.02, delay: 1)
   expect run_on(input.replace(`"delay": 1`, `"delay": 1.5`))
     == refusal(`"delay": must be a whole number`)
+}
+
+test "a pump that's out of service can't make up the standby count" with scenarios {
+  expect run_on(station_json([south, west], standby: 2, demands: [100.0]))
+    == refusal("standby is 2, with only 1 pump in service")
+}
+
+test "two names that differ only in case are a bad file" with scenarios {
+  expect run_on(station_json([south, east.named("SOUTH")], standby: 0, demands: [100.0]))
+    == refusal("two pumps are named SOUTH")
 }

@@ -1,7 +1,9 @@
 // These tests run the whole command, for the controller's sequence and how it follows the demands.
 import server/scenarios { CommandResult }
 import ./main { run_on }
-import ./sample_files { drive, east, large, middle, north, small, south, station_json, west }
+import ./sample_files {
+  PumpJson, drive, east, large, middle, north, small, south, station_json, west,
+}
 
 test "a deadband that's wider than the table leaves one stage" with scenarios {
   input = station_json([east, south], standby: 0, demands: [], deadband: 500.0)
@@ -346,6 +348,100 @@ test "a demand that's passed over is counted, met or not, and so are its repeats
     Pump starts: 1, against 1 with the cheapest plans
     Average power: 10.62 kW, against 10.62 kW with the cheapest plans
     Rows that waited: 0, with a delay of 1
+
+    """
+  expect run_on(input) == CommandResult { exit_code: 1, stdout }
+}
+
+test "a large station has steps of 10 m³/h, and its deadband is rounded up to one" with scenarios {
+  big_east = PumpJson {
+    name: "East",
+    fields: `
+      "min_flow": 5000,
+      "head": [[0, 52], [5000, 50], [10000, 44], [15000, 34], [18000, 26]],
+      "efficiency": [[0, 0], [5000, 50], [10000, 71], [15000, 72], [18000, 62]]
+      `,
+  }
+
+  big_south = PumpJson {
+    name: "South",
+    fields: `
+      "min_flow": 6000,
+      "head": [[0, 48], [6000, 46.5], [12000, 42], [18000, 34], [24000, 23]],
+      "efficiency": [[0, 0], [6000, 52], [12000, 76], [18000, 82], [24000, 68]]
+      `,
+  }
+
+  input = station_json(
+    [big_east, big_south],
+    standby: 0,
+    demands: [15000.0, 20305.0, 19500.0, 19280.0, 33507.0],
+    deadband: 1005.0,
+    friction: "[[20000, 2.1], [40000, 7.8], [60000, 16.9]]",
+  )
+  stdout = """
+    Staging table, with 0 pumps on standby
+
+    Stage   From  Up to  Delivered   Power  Pumps and their speeds
+            m³/h   m³/h       m³/h      kW  %
+        1     10  16770    16775.4  1991.6  East 100.00
+        2  16780  20300    20307.6  2096.9  South 100.00
+        3  20310  33500    33500.8  3969.8  East 100.00, South 100.00
+
+    Demands
+
+    Demand  Delivered   Head   Power  Pump    Speed     Flow  Efficiency   Power
+      m³/h       m³/h      m      kW              %     m³/h           %      kW
+     15000    16775.4  29.48  1991.6  East   100.00  16775.4        67.6  1991.6
+     20305    20307.6  30.16  2096.9  South  100.00  20307.6        79.6  2096.9
+     19500    20307.6  30.16  2096.9  South  100.00  20307.6        79.6  2096.9
+     19280    20307.6  30.16  2096.9  South  100.00  20307.6        79.6  2096.9
+
+    Demands that can't be met
+
+    33507 m³/h: the allowed combinations reach only 33500 m³/h
+
+    Controller sequence, with a deadband of 1010 m³/h
+
+    Stage   From  Up to  Delivered   Power  Pumps and their speeds
+            m³/h   m³/h       m³/h      kW  %
+        1     10  16770    16775.4  1991.6  East 100.00
+        2  15760  20300    20307.6  2096.9  South 100.00
+        3  19290  33500    33500.8  3969.8  East 100.00, South 100.00
+
+    The controller, following the demands
+
+    Demand  Stage  Delivered   Power  Pumps and their speeds
+      m³/h              m³/h      kW  %
+     15000      1    16775.4  1991.6  East 100.00
+     20305      3    33500.8  3969.8  East 100.00, South 100.00
+     19500      3    33500.8  3969.8  East 100.00, South 100.00
+     19280      2    20307.6  2096.9  South 100.00
+
+    Demands passed over: 1, above 33500 m³/h
+    Pump starts: 2, against 2 with the cheapest plans
+    Average power: 3007.0 kW, against 2070.5 kW with the cheapest plans
+
+    """
+  expect run_on(input) == CommandResult { exit_code: 1, stdout }
+}
+
+test "with no stages, a demand of 0 is met, and there is no controller" with scenarios {
+  input = station_json([south, east], standby: 2, demands: [0.0, 50.0], deadband: 10.0)
+  stdout = """
+    Staging table, with 2 pumps on standby
+
+    No allowed combination of pumps can run on this main.
+
+    Demands
+
+    Demand  Delivered   Head  Power  Pump    Speed  Flow  Efficiency  Power
+      m³/h       m³/h      m     kW              %  m³/h           %     kW
+         0        0.0  28.00    0.0  (none)
+
+    Demands that can't be met
+
+    50 m³/h: no allowed combination can run
 
     """
   expect run_on(input) == CommandResult { exit_code: 1, stdout }
