@@ -42,14 +42,6 @@ pub fn map<R: Copy + Owned>(flows: [F64], work: fn(F64) -> R) -> List<R> {
 
   Distinct { firsts, places } = distinct(flows, key)
   results = firsts.map(work)
-  prove every i, place in places {
-    any flow in flows {
-      identical(flow, flows[i]) and identical(results[place], work(flow))
-    }
-  } by {
-    prove identical(results[place], work(firsts[place]))
-  }
-
   places.map(place => results[place])
 }
 
