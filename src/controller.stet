@@ -39,15 +39,9 @@ pub fn follow(
     }
   }
 
-  // It runs all the pumps of its stage, even as it waits, and they deliver the demand safely.
+  // Even a response that waits delivers its demand.
   claim every i, response in result {
-    safety.is_sound(planner.station, demands[i], response.advice.plan)
-      and response.advice.is_safe(planner.station, demands[i])
-      and if demands[i] == 0.0 {
-        response.advice.plan.running.is_empty()
-      } else {
-        response.advice.plan.running == stages[response.at].top.plan.running
-      }
+    delivers(planner, stages[response.at], demands[i], response.advice)
   }
 
   // A stage always has the same advice for a demand.
@@ -142,6 +136,12 @@ fn recall(
 
 // It's none if the stage's pumps can't meet the demand.
 fn advice_at(planner: Planner, stage: ControllerStage, demand: F64) -> Advice? {
+  claim every scale: Scale {
+    if stage.top.is_met(planner, scale) and result is some(advice) {
+      delivers(planner, stage, demand, advice)
+    }
+  }
+
   station = planner.station
   if demand != 0.0 {
     return Advice(station, demand, try stage.top.try_plan_for(planner, demand))

@@ -63,6 +63,17 @@ spec fn keeps_time(
   }
 }
 
+// The advice runs all the stage's pumps, or none for a demand of 0, and meets the demand safely.
+spec fn delivers(planner: Planner, stage: ControllerStage, demand: F64, advice: Advice) -> Bool {
+  safety.is_sound(planner.station, demand, advice.plan)
+    and advice.is_safe(planner.station, demand)
+    and if demand == 0.0 {
+      advice.plan.running.is_empty()
+    } else {
+      advice.plan.running == stage.top.plan.running
+    }
+}
+
 // There's a memo of `advice_at` for each stage.
 spec fn are_memos_for(memos: [Memo<Advice?>], planner: Planner, stages: [ControllerStage]) -> Bool {
   memos.size == stages.size and every at, memo in memos {
