@@ -102,8 +102,8 @@ never extended past their ends. The liquid is water.
 
 ## A sequence for a controller
 A controller that followed the staging table would start and stop pumps whenever the demand wavered
-around a switchover. Give the file a `deadband`, and two more sections follow the report. This
-command shows just those, for the same station with `"deadband": 20`:
+around a switchover. Give the file a `deadband`, and two more sections follow the report, which is
+otherwise the same. This command shows just those, for the same station with `"deadband": 20`:
 
     tmp/pumpstage examples/controller.json | sed -n '/^Controller sequence/,$p'
 
